@@ -1,0 +1,19 @@
+# Notes
+
+## Open questions
+- **Should integer arithmetic that leaves the integer range be an error?** The spec refuses an
+  integer that's too wide. That's taken to be about making a cell. A spreadsheet shows
+  100000000 × 100000000 as 1E+16, so arithmetic gives the nearest double, and its kind says so.
+- **Is an empty cell wanted?** The spec lists five kinds and none is empty, so there isn't one. The
+  layout has tags to spare.
+- **Who owns the string table?** The spec asks for a single value type, so the engine does. A handle
+  is any u32, and the package never looks one up.
+
+## Rules that must always hold
+1. A cell takes eight bytes, and an ordinary double is stored as its own bits.
+2. What I put in a cell comes out with the same kind and value, infinities and negative zero included.
+3. A cell is exactly one kind. Every NaN becomes one reserved number, and never passes for a handle
+   or anything else.
+4. An integer that's too wide is refused. No integer, stored or computed, is ever cut short or wrapped.
+5. An error is never lost: if an operand or a cell in the range is an error, so is the answer.
+6. Summing ten million mixed cells takes a fraction of a second.
