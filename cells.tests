@@ -1,0 +1,53 @@
+test "a double is stored as its own bits, and comes back with them" {
+  (number, bits) = each(
+    (0.0, u64(0)),
+    (-0.0, u64(0x8000_0000_0000_0000)),
+    (1.5, u64(0x3ff8_0000_0000_0000)),
+    (5e-324, u64(1)),
+    (F64.min_value(), u64(0xffef_ffff_ffff_ffff)),
+    (F64.infinity(), u64(0x7ff0_0000_0000_0000)),
+    (-F64.infinity(), u64(0xfff0_0000_0000_0000)),
+  )
+
+  cell = Cell.from_number(number)
+  expect cell.bits == bits
+  expect cell.as_number()?.bits() == bits
+}
+
+test "a NaN with another kind's pattern is folded into the reserved one" {
+  sign = each(u64(0), u64(1) << 63)
+  tag = u64(each(0x7ff0..=0x7fff)) << 48
+  payload = each(u64(1), u64(0xffff_ffff), u64(0xffff_ffff_ffff))
+  cell = Cell.from_number(F64.from_bits(sign | tag | payload))
+  expect cell.bits == 0x7ff8_0000_0000_0000
+  expect cell.as_number()?.is_nan() == true
+  expect cell.as_string() is none
+}
+
+test "integers come back, up to both ends of the range" {
+  integer = each(0, 1, -1, 999_999_999_999_999, 1_125_899_906_842_623, -1_125_899_906_842_623)
+  expect Cell.from_integer(integer).as_integer() == integer
+}
+
+test "an integer that's too wide is refused" {
+  integer = each(1 << 50, -(1 << 50), (1 << 51) + 7, Int.max_value(), Int.min_value())
+  expect Cell.from_integer(integer) fails TooWide { integer }
+}
+
+expect "{TooWide { integer: 1 << 50 }}"
+  == "1125899906842624 is too wide for a cell, whose integers run from -1125899906842623 to 1125899906842623"
+
+test "booleans, handles and error codes come back" (boolean: Bool, position: u32, code: ErrorCode) {
+  expect Cell.from_boolean(boolean).as_boolean() == boolean
+  expect Cell.from_string(StringHandle(position)).as_string() == StringHandle(position)
+  expect Cell.from_error(code).as_error() == code
+}
+
+test "the layout is the one that's documented" {
+  expect Cell.from_boolean(true).bits == 0xfff1_0000_0000_0001
+  expect Cell.from_string(0xffff_ffff).bits == 0xfff2_0000_ffff_ffff
+  expect Cell.from_error(:not_available).bits == 0xfff3_0000_0000_0006
+  expect Cell.from_integer(min_integer).bits == 0xfff8_0000_0000_0001
+  expect Cell.from_integer(0).bits == 0xfffc_0000_0000_0000
+  expect Cell.from_integer(max_integer).bits == 0xffff_ffff_ffff_ffff
+}
