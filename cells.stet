@@ -45,6 +45,16 @@ pub table ErrorCode  | label: Str {
   not_available      | "#N/A"
 }
 
+pub type Kind = number | integer | boolean | string | error
+
+// What a cell holds, in a form to `match` on. It's twice the size, so store the Cell.
+pub type Value =
+  | number(F64)
+  | integer(Integer)
+  | boolean(Bool)
+  | string(StringHandle)
+  | error(ErrorCode)
+
 // The failure for an integer that doesn't fit in a cell.
 pub data TooWide { integer: Int }
 
@@ -150,4 +160,55 @@ pub fn Cell.as_error(self) -> ErrorCode? {
   claim (result is not none) == @is_error()
 
   if @is_error() { ErrorCode.all[Int(@bits - error_tag)] } else { none }
+}
+
+pub fn Cell.kind(self) -> Kind {
+  claim (result == :number) == @is_number() and (result == :integer) == @is_integer()
+  claim (result == :boolean) == @is_boolean() and (result == :string) == @is_string()
+  claim (result == :error) == @is_error()
+
+  match @unpack() {
+    :number(_) => :number
+    :integer(_) => :integer
+    :boolean(_) => :boolean
+    :string(_) => :string
+    :error(_) => :error
+  }
+}
+
+pub fn Cell.pack(value: Value) -> Cell {
+  claim identical(result.unpack(), value)
+
+  match value {
+    :number(number) => Cell.from_number(number)
+    :integer(integer) => integer_cell(integer)
+    :boolean(boolean) => Cell.from_boolean(boolean)
+    :string(handle) => Cell.from_string(handle)
+    :error(code) => Cell.from_error(code)
+  }
+}
+
+pub fn Cell.unpack(self) -> Value {
+  if @as_number() is some(number) { return :number(number) }
+  if @as_integer() is some(integer) { return :integer(integer) }
+  if @as_boolean() is some(boolean) { return :boolean(boolean) }
+  if @as_string() is some(handle) { return :string(handle) }
+  :error(@as_error() else panic("a cell has one of the five kinds"))
+}
+
+// No value has two cells, which is why `==` can compare the bits.
+claim every cell: Cell { Cell.pack(cell.unpack()) == cell }
+
+// A cell prints much as a spreadsheet shows it. A string's text is in the caller's table, so only
+// its handle is printed.
+Cell is Shown {
+  fn text(self) -> Text {
+    match @unpack() {
+      :number(number) => "{number}"
+      :integer(integer) => "{integer}"
+      :boolean(boolean) => if boolean { "TRUE" } else { "FALSE" }
+      :string(handle) => "<string {handle}>"
+      :error(code) => code.label
+    }
+  }
 }

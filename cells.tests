@@ -1,3 +1,5 @@
+import bytes
+
 test "a double is stored as its own bits, and comes back with them" {
   (number, bits) = each(
     (0.0, u64(0)),
@@ -50,4 +52,44 @@ test "the layout is the one that's documented" {
   expect Cell.from_integer(min_integer).bits == 0xfff8_0000_0000_0001
   expect Cell.from_integer(0).bits == 0xfffc_0000_0000_0000
   expect Cell.from_integer(max_integer).bits == 0xffff_ffff_ffff_ffff
+}
+
+test "a value unpacks as it was packed" (value: Value) {
+  unpacked = Cell.pack(value).unpack()
+  if value is :number(number) {
+    expect unpacked is :number(out) and out.bits() == number.bits()
+  } else {
+    expect unpacked == value
+  }
+}
+
+test "each kind is told apart and printed" {
+  (value, kind, text) = each(
+    (Value.number(-2.5), Kind.number, "-2.5"),
+    (Value.number(F64.nan()), Kind.number, "NaN"),
+    (Value.integer(-7), Kind.integer, "-7"),
+    (Value.boolean(true), Kind.boolean, "TRUE"),
+    (Value.boolean(false), Kind.boolean, "FALSE"),
+    (Value.string(3), Kind.string, "<string 3>"),
+    (Value.error(:division_by_zero), Kind.error, "#DIV/0!"),
+  )
+
+  expect Cell.pack(value).kind() == kind
+  expect "{Cell.pack(value)}" == text
+}
+
+test "equal cells have the same kind and bits" {
+  expect Cell.from_number(F64.nan()) == Cell.from_number(-F64.nan())
+  expect Cell.from_number(0.0) != Cell.from_number(-0.0)
+  expect Cell.from_number(1.0) != Cell.from_integer(1)
+}
+
+fn memory_for(count: Size) -> Int {
+  bytes.memory_size(List.filled(count, Cell.from_integer(1))) else panic("cells can be measured")
+}
+
+test "a cell takes eight bytes" {
+  smaller = memory_for(1024)
+  larger = memory_for(2048)
+  expect larger - smaller == 8 * 1024
 }
