@@ -13,6 +13,8 @@
 
 pub module
 
+part arithmetic
+
 must not panic
 
 // This range has every integer of 15 digits. It leaves out -2^50, so that any integer can be

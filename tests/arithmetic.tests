@@ -1,0 +1,112 @@
+import cells { Cell, Value, max_integer, min_integer }
+import ./helpers { boolean, edge_values, error, integer, number, string }
+
+test "integers stay integers, and a number makes the answer a number" {
+  expect integer(2).add(integer(3)) == integer(5)
+  expect integer(2).subtract(integer(3)) == integer(-1)
+  expect integer(-2).multiply(integer(3)) == integer(-6)
+  expect integer(2).add(number(3.0)) == number(5.0)
+  expect integer(6).divide(integer(3)) == number(2.0)
+  expect integer(7).divide(integer(2)) == number(3.5)
+  expect boolean(true).add(boolean(true)) == integer(2)
+}
+
+test "an integer answer that's too wide becomes the nearest double" {
+  expect integer(max_integer - 1).add(integer(1)) == integer(max_integer)
+  expect integer(max_integer).add(integer(1)) == number(1_125_899_906_842_624.0)
+  expect integer(min_integer).subtract(integer(1)) == number(-1_125_899_906_842_624.0)
+
+  // In 64 bits, this product would wrap to 0.
+  expect integer(1 << 32).multiply(integer(1 << 32)) == number(18_446_744_073_709_551_616.0)
+}
+
+test "the left error wins, and any error wins over a new one" {
+  expect error(:not_available).add(error(:bad_reference)) == error(:not_available)
+  expect string().multiply(error(:bad_reference)) == error(:bad_reference)
+  expect error(:unknown_name).divide(integer(0)) == error(:unknown_name)
+  expect string().divide(integer(0)) == error(:wrong_kind)
+}
+
+test "dividing by any zero is #DIV/0!" {
+  zero = each(integer(0), number(0.0), number(-0.0), boolean(false))
+  expect each(integer(1), number(0.0)).divide(zero) == error(:division_by_zero)
+}
+
+test "infinities are ordinary answers, but a NaN is #NUM!" {
+  infinity = number(F64.infinity())
+  expect number(1e308).multiply(integer(10)) == infinity
+  expect infinity.subtract(infinity) == error(:bad_number)
+  expect number(F64.nan()).add(integer(1)) == error(:bad_number)
+}
+
+test "negating" {
+  expect integer(min_integer).negate() == integer(max_integer)
+  expect integer(0).negate() == integer(0)
+  expect number(0.0).negate() == number(-0.0)
+  expect boolean(true).negate() == integer(-1)
+  expect string().negate() == error(:wrong_kind)
+  expect number(F64.nan()).negate() == error(:bad_number)
+}
+
+type Operator = add | subtract | multiply | divide
+
+// The rules for mixing kinds, on unpacked values and with 128-bit integers.
+fn plain_answer(operator: Operator, left: Value, right: Value) -> Value {
+  match (left, right) {
+    (:error(_), _) => left
+    (_, :error(_)) => right
+    (:string(_), _) | (_, :string(_)) => :error(:wrong_kind)
+    (:boolean(a), _) => plain_answer(operator, :integer(Int(a)), right)
+    (_, :boolean(b)) => plain_answer(operator, left, :integer(Int(b)))
+    (:integer(a), :integer(b)) => plain_on_integers(operator, a, b)
+    (:integer(a), :number(y)) => plain_on_numbers(operator, F64(a), y)
+    (:number(x), :integer(b)) => plain_on_numbers(operator, x, F64(b))
+    (:number(x), :number(y)) => plain_on_numbers(operator, x, y)
+  }
+}
+
+fn plain_on_integers(operator: Operator, a: i128, b: i128) -> Value {
+  exact = match operator {
+    :add => a + b
+    :subtract => a - b
+    :multiply => a * b
+    :divide => return plain_on_numbers(operator, F64(a), F64(b))
+  }
+
+  if exact.abs() < 1 << 50 { :integer(Int(exact)) } else { :number(F64(exact)) }
+}
+
+fn plain_on_numbers(operator: Operator, x: F64, y: F64) -> Value {
+  answer = match operator {
+    :add => x + y
+    :subtract => x - y
+    :multiply => x * y
+    :divide if y == 0.0 => return :error(:division_by_zero)
+    :divide => x / y
+  }
+
+  if answer.is_nan() { :error(:bad_number) } else { :number(answer) }
+}
+
+fn expect_plain_answers(left: Value, right: Value) {
+  a = Cell.pack(left)
+  b = Cell.pack(right)
+  expect a.add(b) == Cell.pack(plain_answer(:add, left, right))
+  expect a.subtract(b) == Cell.pack(plain_answer(:subtract, left, right))
+  expect a.multiply(b) == Cell.pack(plain_answer(:multiply, left, right))
+  expect a.divide(b) == Cell.pack(plain_answer(:divide, left, right))
+}
+
+test "every pair of edge values gives the plain version's answers" {
+  for left in edge_values() {
+    for right in edge_values() { expect_plain_answers(left, right) }
+  }
+}
+
+test "any two values give the plain version's answers" (left: Value, right: Value) {
+  expect_plain_answers(left, right)
+}
+
+test "any two integers give the plain version's answers" (a: cells.Integer, b: cells.Integer) {
+  expect_plain_answers(:integer(a), :integer(b))
+}
