@@ -13,7 +13,7 @@
 
 pub module
 
-part arithmetic
+part arithmetic, sum
 
 must not panic
 

@@ -1,0 +1,99 @@
+import cells { Cell, Value, max_integer, min_integer, sum }
+import random
+import ./helpers { boolean, edge_values, error, integer, number, string }
+
+test "booleans and strings are skipped" {
+  expect sum([]) == integer(0)
+  expect sum([boolean(true), string()]) == integer(0)
+  expect sum([integer(2), boolean(true), string(), integer(-5)]) == integer(-3)
+  expect sum([integer(2), string(), number(0.5)]) == number(2.5)
+}
+
+test "infinities are summed, but a NaN is #NUM!" {
+  infinity = number(F64.infinity())
+  expect sum([infinity, integer(1)]) == infinity
+  expect sum([infinity, infinity.negate()]) == error(:bad_number)
+  expect sum([number(F64.nan())]) == error(:bad_number)
+  expect sum([number(F64.nan()), error(:not_available)]) == error(:not_available)
+}
+
+test "numbers are added in order, so large ones that cancel don't overflow" {
+  expect sum(List.filled_by(100, i => number(if i % 2 == 0 { 1e308 } else { -1e308 })))
+    == number(0.0)
+}
+
+test "an integer total that's too wide becomes the nearest double" {
+  expect sum([integer(max_integer - 1), integer(1)]) == integer(max_integer)
+  expect sum([integer(min_integer + 1), integer(-1)]) == integer(min_integer)
+  expect sum([integer(max_integer), integer(1)]) == number(1_125_899_906_842_624.0)
+  expect sum([integer(min_integer), integer(-1)]) == number(-1_125_899_906_842_624.0)
+}
+
+test "integers are exact, even if their total passes 64 bits on the way" {
+  highs = List.filled(20_000, integer(max_integer))
+  lows = List.filled(20_000, integer(min_integer))
+  expect sum(highs) == number(F64(i128(max_integer) * 20_000))
+  expect sum(lows) == number(F64(i128(min_integer) * 20_000))
+  expect sum(highs + [integer(3)] + lows) == integer(3)
+}
+
+test "one number or error is noticed in any lane, block or tail" {
+  var range = List.filled(8199, integer(1))
+  at = each(0, 1, 2, 3, 4, 4095, 4096, 8191, 8192, 8195, 8196, 8198)
+  range[at] = number(0.0)
+  expect sum(range) == number(8198.0)
+
+  range[at] = error(:bad_reference)
+  expect sum(range) == error(:bad_reference)
+
+  range.push(error(:empty_intersection))
+  expect sum(range) == error(:bad_reference)
+}
+
+// The rules of SUM, on unpacked values and one at a time.
+fn plain_sum(values: [Value]) -> Value {
+  var numbers = List<F64>(), integers: i128 = 0
+  for value in values {
+    match value {
+      :number(x) => numbers.push(x)
+      :integer(n) => integers += n
+      :boolean(_) | :string(_) => {}
+      :error(_) => return value
+    }
+  }
+
+  if numbers.is_empty() and integers.abs() < 1 << 50 { return :integer(Int(integers)) }
+
+  var total = 0.0
+  for x in numbers + [F64(integers)] { total += x }
+  if total.is_nan() { :error(:bad_number) } else { :number(total) }
+}
+
+fn expect_plain_sum(values: [Value]) {
+  expect sum(values.map(value => Cell.pack(value))) == Cell.pack(plain_sum(values))
+}
+
+test "any range gives the plain version's sum, with its errors and without" (values: List<Value>) {
+  expect_plain_sum(values)
+  expect_plain_sum(values.filter(value => value is not :error(_)))
+}
+
+test "every pair of edge values gives the plain version's sum, in the lanes and in the tail" {
+  for a in edge_values() {
+    for b in edge_values() {
+      expect_plain_sum([a, b])
+      expect_plain_sum([a, :boolean(true), :string(1), b])
+    }
+  }
+}
+
+test "long mixed ranges give the plain version's sum, to the last bit" {
+  size = each(4095, 4096, 4097, 12_291)
+  var rng = random.new(size)
+  expect_plain_sum(List.filled_by(size, _ => match rng.below(4) {
+    0 => Value.number((rng.float() - 0.5) * 1e9)
+    1 => Value.integer(rng.below(2_000_001) - 1_000_000)
+    2 => Value.boolean(true)
+    else => Value.string(9)
+  }))
+}
