@@ -7,6 +7,7 @@ test "booleans and strings are skipped" {
   expect sum([boolean(true), string()]) == integer(0)
   expect sum([integer(2), boolean(true), string(), integer(-5)]) == integer(-3)
   expect sum([integer(2), string(), number(0.5)]) == number(2.5)
+  expect sum([number(-0.0), string()]) == number(0.0)
 }
 
 test "infinities are summed, but a NaN is #NUM!" {
