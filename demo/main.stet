@@ -1,6 +1,6 @@
 // A small order sheet. It keeps a string table of its own, and works out each row and the total.
 
-import cells { Cell, StringHandle }
+import ../cells { Cell, StringHandle }
 
 type Strings { texts: List<Text> = [] }
 

@@ -1,7 +1,7 @@
 // Runs ten million cells through a built program, checks the answers, and prints the times.
 
-import cells { Cell, StringHandle }
 import random
+import ../cells { Cell, StringHandle }
 
 const size = 10_000_000
 

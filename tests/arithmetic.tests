@@ -1,4 +1,4 @@
-import cells { Cell, Value, max_integer, min_integer }
+import ../cells { Cell, Value, max_integer, min_integer }
 import ./helpers { boolean, edge_values, error, integer, number, string }
 
 test "integers stay integers, and a number makes the answer a number" {

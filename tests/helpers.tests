@@ -1,4 +1,4 @@
-import cells { Cell, ErrorCode, Integer, Value }
+import ../cells { Cell, ErrorCode, Integer, Value }
 
 pub fn number(value: F64) -> Cell { Cell.from_number(value) }
 pub fn integer(value: Integer) -> Cell { Cell.pack(:integer(value)) }

@@ -1,5 +1,5 @@
-import cells { Cell, Value, max_integer, min_integer, sum }
 import random
+import ../cells { Cell, Value, max_integer, min_integer, sum }
 import ./helpers { boolean, edge_values, error, integer, number, string }
 
 test "booleans and strings are skipped" {
