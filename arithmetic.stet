@@ -6,45 +6,80 @@
 // 3. Dividing by zero gives #DIV/0!.
 // 4. Two integers add, subtract or multiply to an integer if it fits. A boolean counts as 0 or 1.
 // 5. The rest is worked out in doubles, and gives a number, or #NUM! in place of a NaN.
+//
+// Each operation is inlined, and uses only what AVX2 can do to four cells at once, so a caller's
+// loop down a column becomes vector code with no branch on the kinds. A 64-bit integer product
+// would prevent that. After an edit, check with `stet asm fill bench/sheet.stet`.
 
 part of cells
 
-pub fn Cell.add(self, other: Cell) -> Cell {
-  claim passes_errors_along(self, other, result)
-  claim if @as_integer() is some(a) and other.as_integer() is some(b) { is_uncut(result, a + b) }
+// The doubles from 2^52 to 2^53 are consecutive integers with consecutive bits. So for any Integer
+// n, the double `integer_bias + n` and n's cell differ only in their top twelve bits, and
+// `exponent_flip` turns each into the other. AVX2 has no instruction for those conversions.
+const exponent_flip: u64 = 0xbcc0_0000_0000_0000
+const integer_bias_bits = zero_integer_bits ^ exponent_flip
+const integer_bias = F64.from_bits(integer_bias_bits)
 
-  combine(self, other, (a, b) => a + b, (x, y) => x + y)
+// Only an integer has all of these bits set.
+const integer_tag: u64 = 0xfff8_0000_0000_0000
+
+pub inline fn Cell.add(self, other: Cell) -> Cell {
+  tested claim passes_errors_along(self, other, result)
+  tested claim if @as_integer() is some(a) and other.as_integer() is some(b) {
+    is_uncut(result, a + b)
+  }
+
+  combine(self, other, (a, b) => a.bits +% b.bits -% zero_integer_bits, (x, y) => x + y)
 }
 
-pub fn Cell.subtract(self, other: Cell) -> Cell {
-  claim passes_errors_along(self, other, result)
-  claim if @as_integer() is some(a) and other.as_integer() is some(b) { is_uncut(result, a - b) }
+pub inline fn Cell.subtract(self, other: Cell) -> Cell {
+  tested claim passes_errors_along(self, other, result)
+  tested claim if @as_integer() is some(a) and other.as_integer() is some(b) {
+    is_uncut(result, a - b)
+  }
 
-  combine(self, other, (a, b) => a - b, (x, y) => x - y)
+  combine(self, other, (a, b) => a.bits -% b.bits +% zero_integer_bits, (x, y) => x - y)
 }
 
-pub fn Cell.multiply(self, other: Cell) -> Cell {
-  claim passes_errors_along(self, other, result)
-  claim if @as_integer() is some(a) and other.as_integer() is some(b) { is_uncut(result, a * b) }
+pub inline fn Cell.multiply(self, other: Cell) -> Cell {
+  tested claim passes_errors_along(self, other, result)
+  tested claim if @as_integer() is some(a) and other.as_integer() is some(b) {
+    is_uncut(result, a * b)
+  }
 
-  combine(self, other, (a, b) => a.checked_mul(b), (x, y) => x * y)
+  combine(self, other, product_bits, (x, y) => x * y)
 }
 
 // A quotient is never an integer cell, even if it's whole.
-pub fn Cell.divide(self, other: Cell) -> Cell {
-  claim passes_errors_along(self, other, result)
+pub inline fn Cell.divide(self, other: Cell) -> Cell {
+  tested claim passes_errors_along(self, other, result)
 
-  dividend = @number_operand() else return error_for(self, other)
-  divisor = other.number_operand() else return error_for(self, other)
-  if divisor == 0.0 { return Cell.from_error(:division_by_zero) }
-  number_result(dividend / divisor)
+  divisor = other.operand().to_double()
+  quotient = @operand().to_double() / divisor
+  is_by_zero = divisor == 0.0
+  if is_by_zero | quotient.is_nan() {
+    own_error = if is_by_zero {
+      Cell.from_error(:division_by_zero)
+    } else {
+      Cell.from_error(:bad_number)
+    }
+
+    return error_for(self, other, own_error)
+  }
+
+  Cell.from_number(quotient)
 }
 
-pub fn Cell.negate(self) -> Cell {
-  claim if @is_error() { result == self }
-  claim if @as_integer() is some(a) { result.as_integer() == -a }
+pub inline fn Cell.negate(self) -> Cell {
+  tested claim if @is_error() { result == self }
+  tested claim if @as_integer() is some(a) { result.as_integer() == -a }
 
-  @multiply(integer_cell(-1))
+  operand = @operand()
+  if operand.has_integer_tag() {
+    return Cell { bits: zero_integer_bits -% operand.bits +% zero_integer_bits }
+  }
+
+  number_or_error(self, self, -F64.from_bits(operand.bits))
 }
 
 spec fn passes_errors_along(left: Cell, right: Cell, answer: Cell) -> Bool {
@@ -60,41 +95,65 @@ spec fn is_uncut(answer: Cell, exact: Int) -> Bool {
   }
 }
 
+// Given two integers, `on_integers` returns the bits of the exact answer's cell if it fits, and
+// otherwise any bits that aren't an integer's. A sum or a difference that's too wide either falls
+// below first_integer_bits, or wraps past zero and lands far below it.
 inline fn combine(
   left: Cell,
   right: Cell,
-  on_integers: fn(Integer, Integer) -> Int?,
+  on_integers: fn(Cell, Cell) -> u64,
   on_numbers: fn(F64, F64) -> F64,
 ) -> Cell {
-  if left.integer_operand() is some(a) and right.integer_operand() is some(b) {
-    if on_integers(a, b) is some(exact) and Integer.of(exact) is some(fitting) {
-      return integer_cell(fitting)
-    }
+  a = left.operand()
+  b = right.operand()
+  exact = on_integers(a, b)
+  if a.has_integer_tag() & b.has_integer_tag() and exact >= first_integer_bits {
+    return Cell { bits: exact }
   }
 
   // An Integer is exact as a double, so an answer that's too wide is rounded only once.
-  x = left.number_operand() else return error_for(left, right)
-  y = right.number_operand() else return error_for(left, right)
-  number_result(on_numbers(x, y))
+  number_or_error(left, right, on_numbers(a.to_double(), b.to_double()))
 }
 
-fn Cell.integer_operand(self) -> Integer? {
-  if @as_boolean() is some(boolean) { Int(boolean) } else { @as_integer() }
+// A product that fits is exact as a double, and rounding never brings a wider one into the range.
+inline fn product_bits(a: Cell, b: Cell) -> u64 {
+  (a.to_double() * b.to_double() + integer_bias).bits() ^ exponent_flip
 }
 
-fn Cell.number_operand(self) -> F64? {
-  if @as_number() is some(number) { number } else { F64(try @integer_operand()) }
+// Turns a boolean into the integer 0 or 1, and leaves any other cell as it is.
+inline fn Cell.operand(self) -> Cell {
+  Cell { bits: @bits ^ bits_if(@is_boolean(), boolean_tag ^ zero_integer_bits) }
 }
 
-// The answer when at least one operand is an error or a string.
-fn error_for(left: Cell, right: Cell) -> Cell {
-  if left.is_error() {
-    left
-  } else if right.is_error() {
-    right
-  } else {
+// The value of a number or an integer. Any other kind is a NaN, and so is any answer made from it.
+inline fn Cell.to_double(self) -> F64 {
+  biased = F64.from_bits(@bits ^ bits_if(@has_integer_tag(), exponent_flip))
+  biased - F64.from_bits(bits_if(@has_integer_tag(), integer_bias_bits))
+}
+
+// The same as `is_integer`, whose unsigned comparison takes AVX2 twice as many instructions.
+inline fn Cell.has_integer_tag(self) -> Bool { ~@bits & integer_tag == 0 }
+
+// In vector code, a choice with zero is one AND, which is cheaper than a choice of two values.
+inline fn bits_if(condition: Bool, bits: u64) -> u64 {
+  if condition { bits } else { 0 }
+}
+
+inline fn number_or_error(left: Cell, right: Cell, answer: F64) -> Cell {
+  if answer.is_nan() { return error_for(left, right, Cell.from_error(:bad_number)) }
+  Cell.from_number(answer)
+}
+
+// Applies the first two rules, and gives `own_error` if neither operand is an error or a string.
+inline fn error_for(left: Cell, right: Cell, own_error: Cell) -> Cell {
+  var error = if left.is_string() | right.is_string() {
     Cell.from_error(:wrong_kind)
+  } else {
+    own_error
   }
+
+  error = if right.is_error() { right } else { error }
+  if left.is_error() { left } else { error }
 }
 
 fn number_result(number: F64) -> Cell {

@@ -1,3 +1,4 @@
+import random
 import ../cells { Cell, Value, max_integer, min_integer }
 import ./helpers { boolean, edge_values, error, integer, number, string }
 
@@ -95,6 +96,7 @@ fn expect_plain_answers(left: Value, right: Value) {
   expect a.subtract(b) == Cell.pack(plain_answer(:subtract, left, right))
   expect a.multiply(b) == Cell.pack(plain_answer(:multiply, left, right))
   expect a.divide(b) == Cell.pack(plain_answer(:divide, left, right))
+  expect a.negate() == Cell.pack(plain_answer(:multiply, left, :integer(-1)))
 }
 
 test "every pair of edge values gives the plain version's answers" {
@@ -109,4 +111,30 @@ test "any two values give the plain version's answers" (left: Value, right: Valu
 
 test "any two integers give the plain version's answers" (a: cells.Integer, b: cells.Integer) {
   expect_plain_answers(:integer(a), :integer(b))
+}
+
+test "integer answers on both sides of the range's ends are the plain version's" {
+  var rng = random.new(1)
+  for width in 1..=50 {
+    a = (1 << (width - 1)) + rng.below(1 << (width - 1))
+    for near in [max_integer - a, max_integer / a, (1 << 53) / a] {
+      for b in near - 1..=min(near + 2, max_integer) {
+        for (left, right) in [(a, b), (a, -b), (-a, b), (-a, -b)] {
+          expect_plain_answers(:integer(left), :integer(right))
+        }
+      }
+    }
+  }
+}
+
+test "products of every width are the plain version's" {
+  var rng = random.new(2)
+  for width in 0..=50 {
+    for other_width in 0..=width {
+      a = rng.below(1 << width)
+      b = rng.below(1 << other_width)
+      expect_plain_answers(:integer(a), :integer(b))
+      expect_plain_answers(:integer(a), :integer(-b))
+    }
+  }
 }
