@@ -155,7 +155,3 @@ inline fn error_for(left: Cell, right: Cell, own_error: Cell) -> Cell {
   error = if right.is_error() { right } else { error }
   if left.is_error() { left } else { error }
 }
-
-fn number_result(number: F64) -> Cell {
-  if number.is_nan() { Cell.from_error(:bad_number) } else { Cell.from_number(number) }
-}

@@ -13,7 +13,7 @@
 
 pub module
 
-part arithmetic, sum
+part arithmetic, sum, sum_block
 
 must not panic
 

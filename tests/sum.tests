@@ -98,3 +98,34 @@ test "long mixed ranges give the plain version's sum, to the last bit" {
     else => Value.string(9)
   }))
 }
+
+test "an odd cell is noticed at any place among numbers or integers" {
+  size = each(1, 2, 3, 4, 5, 6, 7, 8, 9, 13)
+  are_numbers = each(true, false)
+  column = List.filled_by(size, i => if are_numbers {
+    Value.number(0.1 * F64(i + 1))
+  } else {
+    Value.integer(i * i - 5)
+  })
+
+  expect_plain_sum(column)
+  for at in 0..size {
+    var values = copy column
+    for odd in edge_values() {
+      values[at] = odd
+      expect_plain_sum(values)
+    }
+  }
+}
+
+test "any numbers alone, or integers alone, give the plain version's sum" (
+  numbers: List<F64>,
+  integers: List<cells.Integer>,
+) {
+  expect_plain_sum(numbers.map(x => Value.number(x)))
+  expect_plain_sum(integers.map(n => Value.integer(n)))
+}
+
+test "negative zeros never sum to negative zero" {
+  expect sum(List.filled(each(1, 4, 5, 4097), number(-0.0))) == number(0.0)
+}
