@@ -62,11 +62,12 @@ time it yourself: `stet build test/ten_million.stet -o tmp/timing && tmp/timing`
 - Every NaN becomes the number `7ff8_0000_0000_0000`, and every other double is stored as its own bits.
 - `from_integer` refuses exactly the integers outside the range.
 - The five operations pass an error operand along, the left one first.
-- Adding, subtracting, multiplying or negating integer cells gives the exact integer whenever it fits,
-  and never gives an integer when it doesn't.
+- Adding, subtracting or negating integer cells gives the exact integer whenever it fits, and never
+  gives an integer when it doesn't.
 - Nothing in the package panics.
 
 ## What's only tested
+- That multiplying integer cells gives the exact integer whenever it fits, and no integer otherwise.
 - All of `sum`'s answers, including its errors, and the other rules of arithmetic. Both are compared
   with plain versions in tests/.
 - That a cell takes eight bytes, how it prints, and that ten million are summed in under a second.

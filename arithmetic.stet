@@ -24,25 +24,21 @@ const integer_bias = F64.from_bits(integer_bias_bits)
 const integer_tag: u64 = 0xfff8_0000_0000_0000
 
 pub inline fn Cell.add(self, other: Cell) -> Cell {
-  tested claim passes_errors_along(self, other, result)
-  tested claim if @as_integer() is some(a) and other.as_integer() is some(b) {
-    is_uncut(result, a + b)
-  }
+  claim passes_errors_along(self, other, result)
+  claim if @as_integer() is some(a) and other.as_integer() is some(b) { is_uncut(result, a + b) }
 
   combine(self, other, (a, b) => a.bits +% b.bits -% zero_integer_bits, (x, y) => x + y)
 }
 
 pub inline fn Cell.subtract(self, other: Cell) -> Cell {
-  tested claim passes_errors_along(self, other, result)
-  tested claim if @as_integer() is some(a) and other.as_integer() is some(b) {
-    is_uncut(result, a - b)
-  }
+  claim passes_errors_along(self, other, result)
+  claim if @as_integer() is some(a) and other.as_integer() is some(b) { is_uncut(result, a - b) }
 
   combine(self, other, (a, b) => a.bits -% b.bits +% zero_integer_bits, (x, y) => x - y)
 }
 
 pub inline fn Cell.multiply(self, other: Cell) -> Cell {
-  tested claim passes_errors_along(self, other, result)
+  claim passes_errors_along(self, other, result)
   tested claim if @as_integer() is some(a) and other.as_integer() is some(b) {
     is_uncut(result, a * b)
   }
@@ -52,7 +48,7 @@ pub inline fn Cell.multiply(self, other: Cell) -> Cell {
 
 // A quotient is never an integer cell, even if it's whole.
 pub inline fn Cell.divide(self, other: Cell) -> Cell {
-  tested claim passes_errors_along(self, other, result)
+  claim passes_errors_along(self, other, result)
 
   divisor = other.operand().to_double()
   quotient = @operand().to_double() / divisor
@@ -71,8 +67,8 @@ pub inline fn Cell.divide(self, other: Cell) -> Cell {
 }
 
 pub inline fn Cell.negate(self) -> Cell {
-  tested claim if @is_error() { result == self }
-  tested claim if @as_integer() is some(a) { result.as_integer() == -a }
+  claim if @is_error() { result == self }
+  claim if @as_integer() is some(a) { result.as_integer() == -a }
 
   operand = @operand()
   if operand.has_integer_tag() {
