@@ -129,3 +129,10 @@ test "any numbers alone, or integers alone, give the plain version's sum" (
 test "negative zeros never sum to negative zero" {
   expect sum(List.filled(each(1, 4, 5, 4097), number(-0.0))) == number(0.0)
 }
+
+test "numbers, then integers, then mixed cells give the plain version's sum, wherever they meet" {
+  numbers = List.filled_by(each(0..=9), i => Value.number(0.1 * F64(i)))
+  integers = List.filled_by(each(0..=9), i => Value.integer(i * i - 5))
+  mixed: List<Value> = [:string(1), :integer(7), :boolean(true), :integer(-2), :number(0.3)]
+  for count in 0..=mixed.size { expect_plain_sum(numbers + integers + mixed[..count]) }
+}
