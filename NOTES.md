@@ -8,6 +8,10 @@
   layout has tags to spare.
 - **Who owns the string table?** The spec asks for a single value type, so the engine does. A handle
   is any u32, and the package never looks one up.
+- **May `sum` use several cores?** It doesn't. Doing so saved about 5% of a recalculation, but a
+  caller that says `claim never allocates` was then refused, and the program grew by 1 MB.
+- **Does an engine fill one formula column at a time?** The arithmetic is tuned for that, which is how
+  "row by row" was read. README.md gives the cost of going across each row instead.
 
 ## Rules that must always hold
 1. A cell takes eight bytes, and an ordinary double is stored as its own bits.

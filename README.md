@@ -53,8 +53,30 @@ has one. Integers are added exactly, and if there are no numbers and the total f
 Otherwise the numbers are added from first to last and then the integers' total, each step rounding
 as doubles do. A NaN total gives #NUM!.
 
-Summing ten million cells of randomly mixed kinds took about 9 ms on one core of a Xeon server. To
-time it yourself: `stet build test/ten_million.stet -o tmp/timing && tmp/timing`.
+## Speed
+bench/sheet.stet makes 30 columns of a million rows, and then recalculates 30 formula columns from
+them 20 times. To time it: `stet build bench/sheet.stet -o tmp/sheet && tmp/sheet`. These times are
+from one core of a shared Xeon server, where they vary by a fifth or more between runs.
+
+| Part | Before tuning | Now |
+|-|-|-|
+| Making the sheet | 0.26 s | 0.26 s |
+| Filling the formula columns | 2.9 s | 1.6 s |
+| Summing all 60 columns whole | 0.88 s | 0.68 s |
+| Summing them as subtotals of 2 to 100 rows | 1.8 s | 1.1 s |
+| Reading every cell back | 4.0 s | 4.2 s, with the same code |
+| In all | 9.9 s | 7.9 s |
+
+Its memory peaks at 471 MiB, of which the cells themselves are 458 MiB. Summing and arithmetic
+allocate nothing, and start no threads.
+
+- **Fill one column at a time.** A loop such as `out[row] = a[row].add(b[row])` becomes vector code,
+  and takes about 2 ns a cell whatever the kinds are. Filling all 30 columns of each row in turn took
+  about 20 ns a cell, which is up to 30% slower than before the tuning.
+- **Use `sum` for a total.** It takes about 1 ns a cell. A chain of `total = total.add(cell)` can't
+  use vectors, and takes 3 to 10 ns a cell, where it took 2 to 4 ns before the tuning.
+- **Reading is slowest where the kinds are in random order,** at about 8 ns a cell against 1 ns,
+  because the processor can't predict the caller's branch on the kind.
 
 ## What's proved
 - Every value comes out with the kind and value that went in, infinities and negative zero included.
@@ -70,4 +92,5 @@ time it yourself: `stet build test/ten_million.stet -o tmp/timing && tmp/timing`
 - That multiplying integer cells gives the exact integer whenever it fits, and no integer otherwise.
 - All of `sum`'s answers, including its errors, and the other rules of arithmetic. Both are compared
   with plain versions in tests/.
+- That the benchmark's full sheet gets the answers that it got before the tuning.
 - That a cell takes eight bytes, how it prints, and that ten million are summed in under a second.
