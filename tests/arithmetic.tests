@@ -1,6 +1,7 @@
 import random
 import ../cells { Cell, Value, max_integer, min_integer }
-import ./helpers { boolean, edge_values, error, integer, number, string }
+import ./helpers { boolean, error, integer, number, string }
+import ./plain { edge_values, plain_answer }
 
 test "integers stay integers, and a number makes the answer a number" {
   expect integer(2).add(integer(3)) == integer(5)
@@ -47,46 +48,6 @@ test "negating" {
   expect boolean(true).negate() == integer(-1)
   expect string().negate() == error(:wrong_kind)
   expect number(F64.nan()).negate() == error(:bad_number)
-}
-
-type Operator = add | subtract | multiply | divide
-
-// The rules for mixing kinds, on unpacked values and with 128-bit integers.
-fn plain_answer(operator: Operator, left: Value, right: Value) -> Value {
-  match (left, right) {
-    (:error(_), _) => left
-    (_, :error(_)) => right
-    (:string(_), _) | (_, :string(_)) => :error(:wrong_kind)
-    (:boolean(a), _) => plain_answer(operator, :integer(Int(a)), right)
-    (_, :boolean(b)) => plain_answer(operator, left, :integer(Int(b)))
-    (:integer(a), :integer(b)) => plain_on_integers(operator, a, b)
-    (:integer(a), :number(y)) => plain_on_numbers(operator, F64(a), y)
-    (:number(x), :integer(b)) => plain_on_numbers(operator, x, F64(b))
-    (:number(x), :number(y)) => plain_on_numbers(operator, x, y)
-  }
-}
-
-fn plain_on_integers(operator: Operator, a: i128, b: i128) -> Value {
-  exact = match operator {
-    :add => a + b
-    :subtract => a - b
-    :multiply => a * b
-    :divide => return plain_on_numbers(operator, F64(a), F64(b))
-  }
-
-  if exact.abs() < 1 << 50 { :integer(Int(exact)) } else { :number(F64(exact)) }
-}
-
-fn plain_on_numbers(operator: Operator, x: F64, y: F64) -> Value {
-  answer = match operator {
-    :add => x + y
-    :subtract => x - y
-    :multiply => x * y
-    :divide if y == 0.0 => return :error(:division_by_zero)
-    :divide => x / y
-  }
-
-  if answer.is_nan() { :error(:bad_number) } else { :number(answer) }
 }
 
 fn expect_plain_answers(left: Value, right: Value) {

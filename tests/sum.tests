@@ -1,6 +1,7 @@
 import random
 import ../cells { Cell, Value, max_integer, min_integer, sum }
-import ./helpers { boolean, edge_values, error, integer, number, string }
+import ./helpers { boolean, error, integer, number, string }
+import ./plain { edge_values, plain_sum }
 
 test "booleans and strings are skipped" {
   expect sum([]) == integer(0)
@@ -49,25 +50,6 @@ test "one number or error is noticed in any lane, block or tail" {
 
   range.push(error(:empty_intersection))
   expect sum(range) == error(:bad_reference)
-}
-
-// The rules of SUM, on unpacked values and one at a time.
-fn plain_sum(values: [Value]) -> Value {
-  var numbers = List<F64>(), integers: i128 = 0
-  for value in values {
-    match value {
-      :number(x) => numbers.push(x)
-      :integer(n) => integers += n
-      :boolean(_) | :string(_) => {}
-      :error(_) => return value
-    }
-  }
-
-  if numbers.is_empty() and integers.abs() < 1 << 50 { return :integer(Int(integers)) }
-
-  var total = 0.0
-  for x in numbers + [F64(integers)] { total += x }
-  if total.is_nan() { :error(:bad_number) } else { :number(total) }
 }
 
 fn expect_plain_sum(values: [Value]) {

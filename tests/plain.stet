@@ -1,0 +1,74 @@
+// Slow, plain versions of the package's rules, and the values to compare them on. The tests and the
+// scripts in test/ both use them.
+
+import ../cells { ErrorCode, Integer, Value }
+
+pub type Operator = add | subtract | multiply | divide
+
+// The rules for mixing kinds, on unpacked values and with 128-bit integers.
+pub fn plain_answer(operator: Operator, left: Value, right: Value) -> Value {
+  match (left, right) {
+    (:error(_), _) => left
+    (_, :error(_)) => right
+    (:string(_), _) | (_, :string(_)) => :error(:wrong_kind)
+    (:boolean(a), _) => plain_answer(operator, :integer(Int(a)), right)
+    (_, :boolean(b)) => plain_answer(operator, left, :integer(Int(b)))
+    (:integer(a), :integer(b)) => plain_on_integers(operator, a, b)
+    (:integer(a), :number(y)) => plain_on_numbers(operator, F64(a), y)
+    (:number(x), :integer(b)) => plain_on_numbers(operator, x, F64(b))
+    (:number(x), :number(y)) => plain_on_numbers(operator, x, y)
+  }
+}
+
+fn plain_on_integers(operator: Operator, a: i128, b: i128) -> Value {
+  exact = match operator {
+    :add => a + b
+    :subtract => a - b
+    :multiply => a * b
+    :divide => return plain_on_numbers(operator, F64(a), F64(b))
+  }
+
+  if exact.abs() < 1 << 50 { :integer(Int(exact)) } else { :number(F64(exact)) }
+}
+
+fn plain_on_numbers(operator: Operator, x: F64, y: F64) -> Value {
+  answer = match operator {
+    :add => x + y
+    :subtract => x - y
+    :multiply => x * y
+    :divide if y == 0.0 => return :error(:division_by_zero)
+    :divide => x / y
+  }
+
+  if answer.is_nan() { :error(:bad_number) } else { :number(answer) }
+}
+
+// The rules of SUM, on unpacked values and one at a time.
+pub fn plain_sum(values: [Value]) -> Value {
+  var numbers = List<F64>(), integers: i128 = 0
+  for value in values {
+    match value {
+      :number(x) => numbers.push(x)
+      :integer(n) => integers += n
+      :boolean(_) | :string(_) => {}
+      :error(_) => return value
+    }
+  }
+
+  if numbers.is_empty() and integers.abs() < 1 << 50 { return :integer(Int(integers)) }
+
+  var total = 0.0
+  for x in numbers + [F64(integers)] { total += x }
+  if total.is_nan() { :error(:bad_number) } else { :number(total) }
+}
+
+// Values of every kind, at the edges where a rule changes.
+pub fn edge_values() -> List<Value> {
+  numbers = [0.0, -0.0, 0.1, -3.0, 5e-324, 1e308, F64.infinity(), -F64.infinity(), F64.nan()]
+  integers: List<Integer> = [0, 1, -1, 1 << 25, 1 << 32, cells.max_integer, cells.min_integer]
+  others: List<Value> = [:boolean(false), :boolean(true), :string(0), :string(0xffff_ffff)]
+  numbers.map(x => Value.number(x))
+    + integers.map(n => Value.integer(n))
+    + others
+    + ErrorCode.all.map(code => Value.error(code))
+}
