@@ -65,9 +65,11 @@ pub fn plain_sum(values: [Value]) -> Value {
 // Values of every kind, at the edges where a rule changes.
 pub fn edge_values() -> List<Value> {
   numbers = [0.0, -0.0, 0.1, -3.0, 5e-324, 1e308, F64.infinity(), -F64.infinity(), F64.nan()]
+  extremes = [-5e-324, F64.max_value(), F64.min_value(), F64(1 << 50), F64(5 << 50)]
   integers: List<Integer> = [0, 1, -1, 1 << 25, 1 << 32, cells.max_integer, cells.min_integer]
   others: List<Value> = [:boolean(false), :boolean(true), :string(0), :string(0xffff_ffff)]
   numbers.map(x => Value.number(x))
+    + extremes.map(x => Value.number(x))
     + integers.map(n => Value.integer(n))
     + others
     + ErrorCode.all.map(code => Value.error(code))

@@ -1,0 +1,127 @@
+// Runs edge values down columns in a built program, since only that runs real vector code, and
+// compares every answer with the plain version's.
+//
+// After an edit, see that the loops are still vector code: `stet asm fill test/edge_columns.stet`.
+
+import random
+import ../cells { Cell, Integer, Value, max_integer }
+import ../tests/plain { Operator, edge_values, plain_answer, plain_sum }
+
+// No vector holds more cells than this.
+const widest_vector = 8
+
+type Pair = (Value, Value)
+
+// With no operator, it negates the left column.
+fn fill(edit out: [Cell], operator: Operator?, left: [Cell], right: [Cell]) {
+  match operator {
+    some(:add) => for row in 0..out.size { out[row] = left[row].add(right[row]) }
+    some(:subtract) => for row in 0..out.size { out[row] = left[row].subtract(right[row]) }
+    some(:multiply) => for row in 0..out.size { out[row] = left[row].multiply(right[row]) }
+    some(:divide) => for row in 0..out.size { out[row] = left[row].divide(right[row]) }
+    none => for row in 0..out.size { out[row] = left[row].negate() }
+  }
+}
+
+fn check_columns(pairs: [Pair]) {
+  left = pairs.map(pair => Cell.pack(pair.0))
+  right = pairs.map(pair => Cell.pack(pair.1))
+  var out = List.filled(pairs.size, Cell.from_string(0))
+  operators: List<Operator?> = [:add, :subtract, :multiply, :divide, none]
+  for operator in operators {
+    fill(edit out, operator, left, right)
+    for row, (a, b) in pairs {
+      expected = Cell.pack(match operator {
+        some(binary) => plain_answer(binary, a, b)
+        none => plain_answer(:multiply, a, :integer(-1))
+      })
+
+      if out[row] != expected {
+        call = "{operator?.name else "negate"} of {bits_of(left[row])} and {bits_of(right[row])}"
+        panic("{call} gave {bits_of(out[row])} in row {row}, and not {bits_of(expected)}")
+      }
+    }
+  }
+}
+
+// The printed form wouldn't tell 0.0 from -0.0, or an integer from a number.
+fn bits_of(cell: Cell) -> Text { cell.bits.hex(16) }
+
+// Gives each pair to every lane, and to the scalar code that finishes a column.
+fn check_arithmetic(pairs: [Pair]) {
+  filler: Pair = (:integer(1), :number(2.0))
+  for shift in 0..widest_vector {
+    check_columns(List.filled(shift, filler) + pairs + List.filled(widest_vector, filler))
+  }
+
+  for pair in pairs { check_columns([pair]) }
+}
+
+fn edge_pairs() -> List<Pair> {
+  var pairs = List<Pair>()
+  for left in edge_values() {
+    for right in edge_values() { pairs.push((left, right)) }
+  }
+
+  pairs
+}
+
+// Integers whose sum, difference or product is close to where the range ends, where doubles stop
+// being exact, or where 64 bits would wrap.
+fn pairs_near_the_ends() -> List<Pair> {
+  var rng = random.new(1), pairs = List<Pair>()
+  for width in 1..=50 {
+    lowest = 1 << (width - 1)
+    for a in [lowest, lowest + rng.below(lowest), 2 * lowest - 1] {
+      for near in [max_integer - a, max_integer / a, (1 << 53) / a, Int.max_value() / a] {
+        for step in -1..=2 {
+          b = min(near, max_integer - 2) + step
+          for (x, y) in [(a, b), (a, -b), (-a, b), (-a, -b)] {
+            pairs.push((:integer(Integer(x)), :integer(Integer(y))))
+          }
+        }
+      }
+    }
+  }
+
+  pairs
+}
+
+fn check_sum(values: [Value]) {
+  total = cells.sum(values.map(value => Cell.pack(value)))
+  expected = Cell.pack(plain_sum(values))
+  if total != expected {
+    panic("{values.size} cells came to {bits_of(total)}, and not {bits_of(expected)}")
+  }
+}
+
+// Each of these columns is summed by a different loop.
+fn columns_to_sum(size: Size) -> List<List<Value>> {
+  prices = List.filled_by(size, row => Value.number(0.1 * F64(row + 1)))
+  widest = List.filled_by(size, row => Value.integer(Integer(max_integer - row)))
+  mixed = List.filled_by(size, row => [Value.string(1), prices[row], widest[row]][row % 3])
+  [prices, widest, mixed]
+}
+
+// Puts each pair of edge values side by side, starting at each of the rows.
+fn check_sums(size: Size, rows: [Int]) {
+  for column in columns_to_sum(size) {
+    for row in rows {
+      var values = copy column
+      for (first, second) in edge_pairs() {
+        values[row] = first
+        values[row + 1] = second
+        check_sum(values)
+      }
+    }
+  }
+}
+
+fn main() {
+  check_arithmetic(edge_pairs())
+  check_arithmetic(pairs_near_the_ends())
+  for size in 2..=17 { check_sums(size, List.filled_by(size - 1, row => row)) }
+
+  // A block has 4,096 cells, so these pairs are at the ends of one, and on both sides of a join.
+  check_sums(4099, [0, 4091, 4094, 4095, 4096, 4097])
+}
