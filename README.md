@@ -84,12 +84,11 @@ allocate nothing, and start no threads.
 - Every NaN becomes the number `7ff8_0000_0000_0000`, and every other double is stored as its own bits.
 - `from_integer` refuses exactly the integers outside the range.
 - The five operations pass an error operand along, the left one first.
-- Adding, subtracting or negating integer cells gives the exact integer whenever it fits, and never
-  gives an integer when it doesn't.
+- Adding, subtracting, multiplying or negating integer cells gives the exact integer whenever it fits,
+  and never gives an integer when it doesn't.
 - Nothing in the package panics.
 
 ## What's only tested
-- That multiplying integer cells gives the exact integer whenever it fits, and no integer otherwise.
 - All of `sum`'s answers, including its errors, and the other rules of arithmetic. Both are compared
   with plain versions in tests/.
 - That the benchmark's full sheet gets the answers that it got before the tuning.

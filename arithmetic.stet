@@ -14,9 +14,12 @@
 part of cells
 
 // The doubles from 2^52 to 2^53 are consecutive integers with consecutive bits. So for any Integer
-// n, the double `integer_bias + n` and n's cell differ only in their top twelve bits, and
+// n, the double `integer_bias + n` and n's cell differ only in their top thirteen bits, and
 // `exponent_flip` turns each into the other. AVX2 has no instruction for those conversions.
-const exponent_flip: u64 = 0xbcc0_0000_0000_0000
+//
+// The bias is 5 * 2^50. The upper half of those doubles would work too, but the proof of `multiply`
+// needs the lower half, where the prover's bound on a rounding is tighter.
+const exponent_flip: u64 = 0xbcc8_0000_0000_0000
 const integer_bias_bits = zero_integer_bits ^ exponent_flip
 const integer_bias = F64.from_bits(integer_bias_bits)
 
@@ -39,9 +42,7 @@ pub inline fn Cell.subtract(self, other: Cell) -> Cell {
 
 pub inline fn Cell.multiply(self, other: Cell) -> Cell {
   claim passes_errors_along(self, other, result)
-  tested claim if @as_integer() is some(a) and other.as_integer() is some(b) {
-    is_uncut(result, a * b)
-  }
+  claim if @as_integer() is some(a) and other.as_integer() is some(b) { is_uncut(result, a * b) }
 
   combine(self, other, product_bits, (x, y) => x * y)
 }
@@ -113,6 +114,23 @@ inline fn combine(
 
 // A product that fits is exact as a double, and rounding never brings a wider one into the range.
 inline fn product_bits(a: Cell, b: Cell) -> u64 {
+  claim if a.as_integer() is some(m) and b.as_integer() is some(n) {
+    if min_integer <= m * n <= max_integer {
+      result == zero_integer_bits + m * n
+    } else {
+      result < first_integer_bits
+    }
+  }
+
+  proof if a.as_integer() is some(m) and b.as_integer() is some(n) {
+    prove identical(a.to_double(), F64(m)) and identical(b.to_double(), F64(n))
+    if min_integer <= m * n <= max_integer {
+      product_that_fits_is_exact(m, n)
+    } else {
+      wide_product_stays_wide(m, n)
+    }
+  }
+
   (a.to_double() * b.to_double() + integer_bias).bits() ^ exponent_flip
 }
 
@@ -123,6 +141,13 @@ inline fn Cell.operand(self) -> Cell {
 
 // The value of a number or an integer. Any other kind is a NaN, and so is any answer made from it.
 inline fn Cell.to_double(self) -> F64 {
+  claim if @as_integer() is some(n) { identical(result, F64(n)) }
+
+  proof if @as_integer() is some(n) {
+    prove @bits ^ exponent_flip == integer_bias_bits + n
+    bias_comes_off(n)
+  }
+
   biased = F64.from_bits(@bits ^ bits_if(@has_integer_tag(), exponent_flip))
   biased - F64.from_bits(bits_if(@has_integer_tag(), integer_bias_bits))
 }

@@ -6,6 +6,7 @@ import ../cells { ErrorCode, Integer, Value }
 pub type Operator = add | subtract | multiply | divide
 
 // The rules for mixing kinds, on unpacked values and with 128-bit integers.
+// allow(may-not-terminate): each call turns one of the two operands from a boolean into an integer.
 pub fn plain_answer(operator: Operator, left: Value, right: Value) -> Value {
   match (left, right) {
     (:error(_), _) => left
