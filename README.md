@@ -83,13 +83,11 @@ allocate nothing, and start no threads.
 - Every cell is exactly one kind, and no value has two different cells.
 - Every NaN becomes the number `7ff8_0000_0000_0000`, and every other double is stored as its own bits.
 - `from_integer` refuses exactly the integers outside the range.
-- The five operations pass an error operand along, the left one first.
-- Adding, subtracting, multiplying or negating integer cells gives the exact integer whenever it fits,
-  and never gives an integer when it doesn't.
+- The five operations follow all five rules under Arithmetic, for every pair of cells.
+- No operation gives the NaN, a boolean or a string.
 - Nothing in the package panics.
 
 ## What's only tested
-- All of `sum`'s answers, including its errors, and the other rules of arithmetic. Both are compared
-  with plain versions in tests/.
+- All of `sum`'s answers, including its errors. They're compared with a plain version in tests/.
 - That the benchmark's full sheet gets the answers that it got before the tuning.
 - That a cell takes eight bytes, how it prints, and that ten million are summed in under a second.

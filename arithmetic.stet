@@ -28,21 +28,58 @@ const integer_tag: u64 = 0xfff8_0000_0000_0000
 
 pub inline fn Cell.add(self, other: Cell) -> Cell {
   claim passes_errors_along(self, other, result)
-  claim if @as_integer() is some(a) and other.as_integer() is some(b) { is_uncut(result, a + b) }
+  claim refuses_strings(self, other, result)
+  claim if @whole_value() is some(a) and other.whole_value() is some(b) {
+    is_uncut(result, a + b, nearest: F64(a + b))
+  }
+
+  claim if doubles_of(self, other) is some((x, y)) and (@is_number() or other.is_number()) {
+    is_double_answer(result, x + y)
+  }
+
+  claim is_fit_to_show(result)
+
+  prove if @whole_value() is some(a) and other.whole_value() is some(b) {
+    a + b == 0 or identical(F64(a) + F64(b), F64(a + b))
+  }
 
   combine(self, other, (a, b) => a.bits +% b.bits -% zero_integer_bits, (x, y) => x + y)
 }
 
 pub inline fn Cell.subtract(self, other: Cell) -> Cell {
   claim passes_errors_along(self, other, result)
-  claim if @as_integer() is some(a) and other.as_integer() is some(b) { is_uncut(result, a - b) }
+  claim refuses_strings(self, other, result)
+  claim if @whole_value() is some(a) and other.whole_value() is some(b) {
+    is_uncut(result, a - b, nearest: F64(a - b))
+  }
+
+  claim if doubles_of(self, other) is some((x, y)) and (@is_number() or other.is_number()) {
+    is_double_answer(result, x - y)
+  }
+
+  claim is_fit_to_show(result)
+
+  prove if @whole_value() is some(a) and other.whole_value() is some(b) {
+    a - b == 0 or identical(F64(a) - F64(b), F64(a - b))
+  }
 
   combine(self, other, (a, b) => a.bits -% b.bits +% zero_integer_bits, (x, y) => x - y)
 }
 
 pub inline fn Cell.multiply(self, other: Cell) -> Cell {
   claim passes_errors_along(self, other, result)
-  claim if @as_integer() is some(a) and other.as_integer() is some(b) { is_uncut(result, a * b) }
+  claim refuses_strings(self, other, result)
+
+  // Both factors are exact, and IEEE 754 rounds their product to the nearest double.
+  claim if @whole_value() is some(a) and other.whole_value() is some(b) {
+    is_uncut(result, a * b, nearest: F64(a) * F64(b))
+  }
+
+  claim if doubles_of(self, other) is some((x, y)) and (@is_number() or other.is_number()) {
+    is_double_answer(result, x * y)
+  }
+
+  claim is_fit_to_show(result)
 
   combine(self, other, product_bits, (x, y) => x * y)
 }
@@ -50,6 +87,17 @@ pub inline fn Cell.multiply(self, other: Cell) -> Cell {
 // A quotient is never an integer cell, even if it's whole.
 pub inline fn Cell.divide(self, other: Cell) -> Cell {
   claim passes_errors_along(self, other, result)
+  claim refuses_strings(self, other, result)
+  claim if doubles_of(self, other) is some((x, y)) {
+    if y == 0.0 { result.as_error() == :division_by_zero } else { is_double_answer(result, x / y) }
+  }
+
+  claim is_fit_to_show(result)
+
+  proof {
+    counts_as_its_double(self)
+    counts_as_its_double(other)
+  }
 
   divisor = other.operand().to_double()
   quotient = @operand().to_double() / divisor
@@ -69,7 +117,10 @@ pub inline fn Cell.divide(self, other: Cell) -> Cell {
 
 pub inline fn Cell.negate(self) -> Cell {
   claim if @is_error() { result == self }
-  claim if @as_integer() is some(a) { result.as_integer() == -a }
+  claim if @is_string() { result.as_error() == :wrong_kind }
+  claim if @whole_value() is some(a) { result.as_integer() == -a }
+  claim if @as_number() is some(x) { is_double_answer(result, -x) }
+  claim is_fit_to_show(result)
 
   operand = @operand()
   if operand.has_integer_tag() {
@@ -77,19 +128,6 @@ pub inline fn Cell.negate(self) -> Cell {
   }
 
   number_or_error(self, self, -F64.from_bits(operand.bits))
-}
-
-spec fn passes_errors_along(left: Cell, right: Cell, answer: Cell) -> Bool {
-  if left.is_error() { answer == left } else { not right.is_error() or answer == right }
-}
-
-// An integer answer is the exact one, and every exact answer that fits is given as an integer.
-spec fn is_uncut(answer: Cell, exact: Int) -> Bool {
-  if -(1 << 50) < exact < 1 << 50 {
-    answer.as_integer() is some(integer) and integer == exact
-  } else {
-    not answer.is_integer()
-  }
 }
 
 // Given two integers, `on_integers` returns the bits of the exact answer's cell if it fits, and
@@ -101,6 +139,11 @@ inline fn combine(
   on_integers: fn(Cell, Cell) -> u64,
   on_numbers: fn(F64, F64) -> F64,
 ) -> Cell {
+  proof {
+    counts_as_its_double(left)
+    counts_as_its_double(right)
+  }
+
   a = left.operand()
   b = right.operand()
   exact = on_integers(a, b)
@@ -136,12 +179,17 @@ inline fn product_bits(a: Cell, b: Cell) -> u64 {
 
 // Turns a boolean into the integer 0 or 1, and leaves any other cell as it is.
 inline fn Cell.operand(self) -> Cell {
+  claim result.as_integer() == @whole_value()
+  claim @is_boolean() or result == self
+
   Cell { bits: @bits ^ bits_if(@is_boolean(), boolean_tag ^ zero_integer_bits) }
 }
 
 // The value of a number or an integer. Any other kind is a NaN, and so is any answer made from it.
 inline fn Cell.to_double(self) -> F64 {
+  claim if @as_number() is some(x) { identical(result, x) }
   claim if @as_integer() is some(n) { identical(result, F64(n)) }
+  claim if not @is_number() and not @is_integer() { result.is_nan() }
 
   proof if @as_integer() is some(n) {
     prove @bits ^ exponent_flip == integer_bias_bits + n
@@ -161,12 +209,21 @@ inline fn bits_if(condition: Bool, bits: u64) -> u64 {
 }
 
 inline fn number_or_error(left: Cell, right: Cell, answer: F64) -> Cell {
+  claim if answer.is_nan() { passes_errors_along(left, right, result) }
+  claim if answer.is_nan() { refuses_strings(left, right, result) }
+  claim if doubles_of(left, right) is not none { is_double_answer(result, answer) }
+  claim is_fit_to_show(result)
+
   if answer.is_nan() { return error_for(left, right, Cell.from_error(:bad_number)) }
   Cell.from_number(answer)
 }
 
 // Applies the first two rules, and gives `own_error` if neither operand is an error or a string.
 inline fn error_for(left: Cell, right: Cell, own_error: Cell) -> Cell {
+  claim passes_errors_along(left, right, result) and refuses_strings(left, right, result)
+  claim if doubles_of(left, right) is not none { result == own_error }
+  claim if own_error.is_error() { result.is_error() }
+
   var error = if left.is_string() | right.is_string() {
     Cell.from_error(:wrong_kind)
   } else {

@@ -13,7 +13,7 @@
 
 pub module
 
-part arithmetic, sum, sum_block, proofs/doubles
+part rules, arithmetic, sum, sum_block, proofs/doubles
 
 must not panic
 

@@ -136,3 +136,7 @@ proof fn wide_product_stays_wide(a: Integer, b: Integer) {
   wide_product_is_near_or_past(F64(a), F64(b), -too_wide)
   bias_rounds_to_the_end(F64(a) * F64(b))
 }
+
+proof fn counts_as_its_double(cell: Cell) {
+  claim identical(cell.operand().to_double(), cell.double_value() else F64.nan())
+}

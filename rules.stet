@@ -1,0 +1,58 @@
+// The words that the claims on arithmetic and on `sum` use. They read a cell only as a caller can,
+// and share no helper with the code that they judge.
+
+part of cells
+
+spec fn passes_errors_along(left: Cell, right: Cell, answer: Cell) -> Bool {
+  if left.is_error() { answer == left } else { not right.is_error() or answer == right }
+}
+
+// A string gives #VALUE!, unless there's an error to pass along.
+spec fn refuses_strings(left: Cell, right: Cell, answer: Cell) -> Bool {
+  if (left.is_string() or right.is_string()) and not left.is_error() and not right.is_error() {
+    answer.as_error() == :wrong_kind
+  }
+}
+
+// The integer that an operand counts as.
+spec fn Cell.whole_value(self) -> Int? {
+  match @as_boolean() {
+    some(true) => 1
+    some(false) => 0
+    none => @as_integer()
+  }
+}
+
+// The double that an operand counts as.
+spec fn Cell.double_value(self) -> F64? {
+  if @whole_value() is some(n) { F64(n) } else { @as_number() }
+}
+
+// This is none if either operand is a string or an error.
+spec fn doubles_of(left: Cell, right: Cell) -> (F64, F64)? {
+  (try left.double_value(), try right.double_value())
+}
+
+// An exact answer that fits is given as that integer, and a wider one as the nearest double.
+spec fn is_uncut(answer: Cell, exact: Int, nearest: F64) -> Bool {
+  if -(1 << 50) < exact < 1 << 50 {
+    answer.as_integer() is some(integer) and integer == exact
+  } else {
+    answer.as_number() is some(number) and identical(number, nearest)
+  }
+}
+
+// The answer is this double to the last bit, or #NUM! in place of a NaN.
+spec fn is_double_answer(answer: Cell, double: F64) -> Bool {
+  if double.is_nan() {
+    answer.as_error() == :bad_number
+  } else {
+    answer.as_number() is some(number) and identical(number, double)
+  }
+}
+
+// Whatever the rules say, a formula never shows a NaN, and never makes up a boolean or a handle
+// into the caller's string table.
+spec fn is_fit_to_show(answer: Cell) -> Bool {
+  answer.is_integer() or answer.is_error() or (answer.as_number() is some(x) and not x.is_nan())
+}
