@@ -85,9 +85,10 @@ allocate nothing, and start no threads.
 - `from_integer` refuses exactly the integers outside the range.
 - The five operations follow all five rules under Arithmetic, for every pair of cells.
 - No operation gives the NaN, a boolean or a string.
+- `sum` gives the range's first error, if it has one.
 - Nothing in the package panics.
 
 ## What's only tested
-- All of `sum`'s answers, including its errors. They're compared with a plain version in tests/.
+- `sum`'s other answers. They're compared with a plain version in tests/.
 - That the benchmark's full sheet gets the answers that it got before the tuning.
 - That a cell takes eight bytes, how it prints, and that ten million are summed in under a second.

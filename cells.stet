@@ -13,7 +13,7 @@
 
 pub module
 
-part rules, arithmetic, sum, sum_block, proofs/doubles
+part rules, arithmetic, sum, sum_block, proofs/doubles, proofs/sum
 
 must not panic
 

@@ -56,3 +56,5 @@ spec fn is_double_answer(answer: Cell, double: F64) -> Bool {
 spec fn is_fit_to_show(answer: Cell) -> Bool {
   answer.is_integer() or answer.is_error() or (answer.as_number() is some(x) and not x.is_nan())
 }
+
+spec fn first_error_in(range: [Cell]) -> Cell? { range.first_where(cell => cell.is_error()) }

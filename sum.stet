@@ -9,7 +9,7 @@ part of cells
 // that integer. Otherwise the numbers are added from first to last and the integers' total after
 // them, which gives a number, or #NUM! in place of a NaN.
 pub fn sum(range: [Cell]) -> Cell {
-  tested claim if range.first_where(cell => cell.is_error()) is some(first) { result == first }
+  claim if first_error_in(range) is some(first) { result == first }
 
   if range.size <= block_size { sum_short(range) } else { sum_long(range) }
 }
@@ -17,6 +17,7 @@ pub fn sum(range: [Cell]) -> Cell {
 // A single block needs no 128-bit total.
 simd fn sum_short(range: [Cell]) -> Cell {
   require range.size <= block_size
+  claim if first_error_in(range) is some(first) { result == first }
 
   block = sum_block(range, 0.0)
   if block.first_error is some(error) { return error }
@@ -28,8 +29,12 @@ simd fn sum_short(range: [Cell]) -> Cell {
 }
 
 simd fn sum_long(range: [Cell]) -> Cell {
+  claim if first_error_in(range) is some(first) { result == first }
+
   var numbers = 0.0, integers: i128 = 0, has_number = false
   for start in 0..range.size by block_size {
+    invariant has_no_error(range, start)
+
     block = sum_block(range[start..min(start + block_size, range.size)], numbers)
     if block.first_error is some(error) { return error }
 

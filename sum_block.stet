@@ -32,11 +32,14 @@ type BlockSum {
 // Each loop starts where the one before it met a row that it couldn't handle.
 inline fn sum_block(block: [Cell], numbers_before: F64) -> BlockSum {
   require block.size <= block_size
+  claim result.first_error == first_error_in(block)
 
   if block.size < lanes { return sum_few(block, numbers_before) }
 
   var totals = Totals { numbers: numbers_before }, at: Size = 0
   while at + lanes < block.size {
+    invariant has_no_error(block, at)
+
     numbers = add_as_numbers(totals.numbers, block, at)
     if numbers.is_nan() { break }
     totals.numbers = numbers
@@ -45,6 +48,8 @@ inline fn sum_block(block: [Cell], numbers_before: F64) -> BlockSum {
 
   starts_with_numbers = at > 0
   while at + lanes < block.size {
+    invariant has_no_error(block, at)
+
     row = row_at(block, at)
     if first_lane(row, bits => bits & integer_tag != integer_tag) is not none { break }
     totals.add_integers(row)
@@ -52,6 +57,8 @@ inline fn sum_block(block: [Cell], numbers_before: F64) -> BlockSum {
   }
 
   while at + lanes < block.size {
+    invariant has_no_error(block, at)
+
     row = row_at(block, at)
     if error_lane(row) is some(k) { return BlockSum { first_error: block[at + k] } }
     totals.add_mixed(row)
@@ -75,6 +82,8 @@ inline fn sum_block(block: [Cell], numbers_before: F64) -> BlockSum {
 
 // Sums a block that's shorter than a row.
 inline fn sum_few(block: [Cell], numbers_before: F64) -> BlockSum {
+  claim result.first_error == first_error_in(block)
+
   var numbers = numbers_before, integers: u64 = 0, has_number = false
   for cell in block {
     if cell.is_error() { return BlockSum { first_error: cell } }
@@ -113,6 +122,7 @@ inline fn Totals.add_mixed(edit self, row: Row) {
 // than taking a vector apart.
 inline fn add_as_numbers(total: F64, block: [Cell], at: Size) -> F64 {
   require at + lanes <= block.size
+  claim result.is_nan() or every i in at..at + lanes { block[i].is_number() }
 
   block.prefetch(at + prefetch_distance)
   total
@@ -124,6 +134,7 @@ inline fn add_as_numbers(total: F64, block: [Cell], at: Size) -> F64 {
 
 inline fn row_at(block: [Cell], at: Size) -> Row {
   require at + lanes <= block.size
+  claim every k in 0..lanes { result[k] == block[at + k].bits }
 
   block.prefetch(at + prefetch_distance)
   var row = [u64(0); lanes]
@@ -135,6 +146,14 @@ inline fn row_at(block: [Cell], at: Size) -> Row {
 // summed. That saves a loop over the leftover cells, whose end would be mispredicted.
 inline fn last_row(block: [Cell], at: Size) -> Row {
   require lanes <= block.size
+  claim every k in 0..lanes {
+    result[k]
+      == if block.size - lanes + k < at {
+        zero_integer_bits
+      } else {
+        block[block.size - lanes + k].bits
+      }
+  }
 
   start = block.size - lanes
   var row = row_at(block, start)
@@ -148,6 +167,9 @@ inline fn last_row(block: [Cell], at: Size) -> Row {
 inline fn error_lane(row: Row) -> Int? { first_lane(row, bits => bits & tag_mask == error_tag) }
 
 inline fn first_lane(row: Row, matches: fn(u64) -> Bool) -> Int? {
+  claim if result is some(first) { 0 <= first < lanes and matches(row[first]) }
+  claim every k in 0..(result else lanes) { not matches(row[k]) }
+
   var found: u32 = 0
   for k in 0..lanes {
     found |= if matches(row[k]) { u32(1) << k } else { 0 }
