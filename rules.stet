@@ -58,3 +58,8 @@ spec fn is_fit_to_show(answer: Cell) -> Bool {
 }
 
 spec fn first_error_in(range: [Cell]) -> Cell? { range.first_where(cell => cell.is_error()) }
+
+spec fn has_a_number(range: [Cell]) -> Bool { range.any(cell => cell.is_number()) }
+
+// Each integer counts once, and the total has no limit.
+spec fn sum_of_integers(range: [Cell]) -> Int { range.sum(cell => cell.as_integer() else 0) }

@@ -10,6 +10,13 @@ part of cells
 // them, which gives a number, or #NUM! in place of a NaN.
 pub fn sum(range: [Cell]) -> Cell {
   claim if first_error_in(range) is some(first) { result == first }
+  claim if first_error_in(range) is none
+      and not has_a_number(range)
+      and sum_of_integers(range).abs() < 1 << 50 {
+    result.as_integer() is some(total) and total == sum_of_integers(range)
+  } else {
+    not result.is_integer()
+  }
 
   if range.size <= block_size { sum_short(range) } else { sum_long(range) }
 }
@@ -18,6 +25,13 @@ pub fn sum(range: [Cell]) -> Cell {
 simd fn sum_short(range: [Cell]) -> Cell {
   require range.size <= block_size
   claim if first_error_in(range) is some(first) { result == first }
+  claim if first_error_in(range) is none
+      and not has_a_number(range)
+      and sum_of_integers(range).abs() < 1 << 50 {
+    result.as_integer() is some(total) and total == sum_of_integers(range)
+  } else {
+    not result.is_integer()
+  }
 
   block = sum_block(range, 0.0)
   if block.first_error is some(error) { return error }
@@ -30,11 +44,21 @@ simd fn sum_short(range: [Cell]) -> Cell {
 
 simd fn sum_long(range: [Cell]) -> Cell {
   claim if first_error_in(range) is some(first) { result == first }
+  claim if first_error_in(range) is none
+      and not has_a_number(range)
+      and sum_of_integers(range).abs() < 1 << 50 {
+    result.as_integer() is some(total) and total == sum_of_integers(range)
+  } else {
+    not result.is_integer()
+  }
 
   var numbers = 0.0, integers: i128 = 0, has_number = false
   for start in 0..range.size by block_size {
     invariant has_no_error(range, start)
+    invariant integers == sum_of_integers(range[..start])
+    invariant has_number == has_a_number(range[..start])
 
+    proof block_adds_on(range, start, min(start + block_size, range.size))
     block = sum_block(range[start..min(start + block_size, range.size)], numbers)
     if block.first_error is some(error) { return error }
 

@@ -1,7 +1,7 @@
 // The vector loops that sum one block of a range, a row of four cells at a time.
 //
 // Integers are totaled as u64s in two's complement, which is why `+%` is used. Thanks to
-// block_size, the true total always fits in an Int.
+// block_size, the true total always fits in an Int, as `lanes_hold` in proofs/sum.stet says.
 
 part of cells
 
@@ -33,13 +33,17 @@ type BlockSum {
 inline fn sum_block(block: [Cell], numbers_before: F64) -> BlockSum {
   require block.size <= block_size
   claim result.first_error == first_error_in(block)
+  claim if result.first_error is none { result.integers == sum_of_integers(block) }
+  claim if result.first_error is none { result.has_number == has_a_number(block) }
 
   if block.size < lanes { return sum_few(block, numbers_before) }
 
   var totals = Totals { numbers: numbers_before }, at: Size = 0
   while at + lanes < block.size {
-    invariant has_no_error(block, at)
+    invariant has_no_error(block, at) and sum_of_integers(block[..at]) == 0
+    invariant has_a_number(block[..at]) == (at > 0)
 
+    proof row_adds_on(block, at)
     numbers = add_as_numbers(totals.numbers, block, at)
     if numbers.is_nan() { break }
     totals.numbers = numbers
@@ -49,7 +53,10 @@ inline fn sum_block(block: [Cell], numbers_before: F64) -> BlockSum {
   starts_with_numbers = at > 0
   while at + lanes < block.size {
     invariant has_no_error(block, at)
+    invariant lanes_hold(totals.integers, sum_of_integers(block[..at]), at)
+    invariant has_a_number(block[..at]) == (starts_with_numbers or any_is_set(totals.saw_number))
 
+    proof row_adds_on(block, at)
     row = row_at(block, at)
     if first_lane(row, bits => bits & integer_tag != integer_tag) is not none { break }
     totals.add_integers(row)
@@ -58,7 +65,10 @@ inline fn sum_block(block: [Cell], numbers_before: F64) -> BlockSum {
 
   while at + lanes < block.size {
     invariant has_no_error(block, at)
+    invariant lanes_hold(totals.integers, sum_of_integers(block[..at]), at)
+    invariant has_a_number(block[..at]) == (starts_with_numbers or any_is_set(totals.saw_number))
 
+    proof row_adds_on(block, at)
     row = row_at(block, at)
     if error_lane(row) is some(k) { return BlockSum { first_error: block[at + k] } }
     totals.add_mixed(row)
@@ -70,6 +80,7 @@ inline fn sum_block(block: [Cell], numbers_before: F64) -> BlockSum {
     return BlockSum { first_error: block[block.size - lanes + k] }
   }
 
+  proof last_row_adds_on(block, at, row)
   totals.add_mixed(row)
 
   saw_number = first_lane(totals.saw_number, bits => bits != 0) is not none
@@ -82,10 +93,17 @@ inline fn sum_block(block: [Cell], numbers_before: F64) -> BlockSum {
 
 // Sums a block that's shorter than a row.
 inline fn sum_few(block: [Cell], numbers_before: F64) -> BlockSum {
+  proved require block.size < lanes
   claim result.first_error == first_error_in(block)
+  claim if result.first_error is none { result.integers == sum_of_integers(block) }
+  claim if result.first_error is none { result.has_number == has_a_number(block) }
 
   var numbers = numbers_before, integers: u64 = 0, has_number = false
-  for cell in block {
+  for at, cell in block {
+    invariant Int.wrap(integers) == sum_of_integers(block[..at])
+    invariant Int.wrap(integers).abs() <= at * max_integer
+    invariant has_number == has_a_number(block[..at])
+
     if cell.is_error() { return BlockSum { first_error: cell } }
     numbers += F64.from_bits(bits_if(cell.is_number(), cell.bits))
     integers = integers +% bits_if(cell.is_integer(), cell.bits -% zero_integer_bits)
@@ -100,12 +118,25 @@ inline fn sum_few(block: [Cell], numbers_before: F64) -> BlockSum {
 type Totals { numbers: F64, integers: Row = [0; lanes], saw_number: Row = [0; lanes] }
 
 inline fn Totals.add_integers(edit self, row: Row) {
+  proved require every k in 0..lanes { row[k] >= first_integer_bits }
+  proved require has_room(@integers)
+  claim every k in 0..lanes {
+    Int.wrap(@integers[k]) == Int.wrap(old @integers[k]) + integer_in(row[k])
+  }
+
   for k in 0..lanes { @integers[k] = @integers[k] +% (row[k] -% zero_integer_bits) }
 }
 
 // A branch on each cell's kind would often be mispredicted, so every cell adds to both totals, and
 // adds zero to one that it doesn't belong in.
 inline fn Totals.add_mixed(edit self, row: Row) {
+  proved require has_room(@integers)
+  claim every k in 0..lanes {
+    Int.wrap(@integers[k]) == Int.wrap(old @integers[k]) + integer_in(row[k])
+  }
+
+  claim any_is_set(@saw_number) == (any_is_set(old @saw_number) or has_number_lane(row))
+
   var numbers = [0.0; lanes]
   for k in 0..lanes {
     is_number = is_below(row[k], boolean_tag)
@@ -180,10 +211,18 @@ inline fn first_lane(row: Row, matches: fn(u64) -> Bool) -> Int? {
 }
 
 inline fn integer_total(totals: Row) -> Int {
+  claim if Int.min_value() <= sum_of_lanes(totals) <= Int.max_value() {
+    result == sum_of_lanes(totals)
+  }
+
   var total: u64 = 0
   for k in 0..lanes { total = total +% totals[k] }
   Int.wrap(total)
 }
 
 // This is `a < b` as a signed comparison, which is the only kind that AVX2 has.
-inline fn is_below(a: u64, b: u64) -> Bool { Int.wrap(a ^ (1 << 63)) < Int.wrap(b ^ (1 << 63)) }
+inline fn is_below(a: u64, b: u64) -> Bool {
+  claim result == (a < b)
+
+  Int.wrap(a ^ (1 << 63)) < Int.wrap(b ^ (1 << 63))
+}

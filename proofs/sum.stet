@@ -5,3 +5,93 @@ part of cells
 spec fn has_no_error(range: [Cell], end: Int) -> Bool {
   0 <= end <= range.size and every i in 0..end { not range[i].is_error() }
 }
+
+// What the cell with these bits adds to the integers' total.
+spec fn integer_in(bits: u64) -> Int {
+  claim min_integer <= result <= max_integer
+
+  if bits >= first_integer_bits { bits - zero_integer_bits } else { 0 }
+}
+
+spec fn integers_in(row: Row) -> Int {
+  integer_in(row[0]) + integer_in(row[1]) + integer_in(row[2]) + integer_in(row[3])
+}
+
+spec fn sum_of_lanes(totals: Row) -> Int {
+  Int.wrap(totals[0]) + Int.wrap(totals[1]) + Int.wrap(totals[2]) + Int.wrap(totals[3])
+}
+
+// After `count` cells, the lanes add up to `total`, and each has had only its share of the cells.
+spec fn lanes_hold(totals: Row, total: Int, count: Int) -> Bool {
+  sum_of_lanes(totals) == total and every k in 0..lanes {
+    -count * max_integer <= lanes * Int.wrap(totals[k]) <= count * max_integer
+  }
+}
+
+// Adding another integer to any lane can't wrap.
+spec fn has_room(totals: Row) -> Bool {
+  every k in 0..lanes { -(1 << 62) <= Int.wrap(totals[k]) <= 1 << 62 }
+}
+
+spec fn any_is_set(flags: Row) -> Bool {
+  flags[0] != 0 or flags[1] != 0 or flags[2] != 0 or flags[3] != 0
+}
+
+spec fn has_number_lane(row: Row) -> Bool {
+  row[0] < boolean_tag or row[1] < boolean_tag or row[2] < boolean_tag or row[3] < boolean_tag
+}
+
+spec fn bits_at(block: [Cell], at: Int) -> Row {
+  require 0 <= at, at + lanes <= block.size
+
+  [block[at].bits, block[at + 1].bits, block[at + 2].bits, block[at + 3].bits]
+}
+
+proof fn cell_adds_on(range: [Cell], at: Int) {
+  require 0 <= at < range.size
+  claim sum_of_integers(range[..at + 1])
+    == sum_of_integers(range[..at]) + integer_in(range[at].bits)
+  claim has_a_number(range[..at + 1]) == (has_a_number(range[..at]) or range[at].bits < boolean_tag)
+}
+
+proof fn row_adds_on(block: [Cell], at: Int) {
+  require 0 <= at, at + lanes <= block.size
+  claim sum_of_integers(block[..at + lanes])
+    == sum_of_integers(block[..at]) + integers_in(bits_at(block, at))
+  claim has_a_number(block[..at + lanes])
+    == (has_a_number(block[..at]) or has_number_lane(bits_at(block, at)))
+
+  cell_adds_on(block, at)
+  cell_adds_on(block, at + 1)
+  cell_adds_on(block, at + 2)
+  cell_adds_on(block, at + 3)
+}
+
+proof fn last_row_adds_on(block: [Cell], at: Int, row: Row) {
+  require 0 <= block.size - lanes <= at <= block.size
+  require every k in 0..lanes {
+    row[k]
+      == if block.size - lanes + k < at {
+        zero_integer_bits
+      } else {
+        block[block.size - lanes + k].bits
+      }
+  }
+
+  claim sum_of_integers(block) == sum_of_integers(block[..at]) + integers_in(row)
+  claim has_a_number(block) == (has_a_number(block[..at]) or has_number_lane(row))
+
+  cell_adds_on(block, block.size - 4)
+  cell_adds_on(block, block.size - 3)
+  cell_adds_on(block, block.size - 2)
+  cell_adds_on(block, block.size - 1)
+  cases block.size - at
+}
+
+proof fn block_adds_on(range: [Cell], start: Int, end: Int) {
+  require 0 <= start <= end <= range.size
+  claim sum_of_integers(range[..end])
+    == sum_of_integers(range[..start]) + sum_of_integers(range[start..end])
+  claim has_a_number(range[..end])
+    == (has_a_number(range[..start]) or has_a_number(range[start..end]))
+}
