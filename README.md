@@ -85,12 +85,11 @@ allocate nothing, and start no threads.
 - `from_integer` refuses exactly the integers outside the range.
 - The five operations follow all five rules under Arithmetic, for every pair of cells.
 - No operation gives the NaN, a boolean or a string.
-- `sum` gives the range's first error, if it has one.
-- Otherwise, if there are no numbers and the integers' total fits, `sum` gives exactly that total, with
-  each cell counted once. It gives no integer in any other case.
+- `sum` gives the answer that Arithmetic describes, to the last bit, for a range of any size. So it
+  gives the first error, counts each cell exactly once, and never wraps the integers' total.
+- A sum is never the NaN, negative zero, a boolean or a string.
 - Nothing in the package panics.
 
 ## What's only tested
-- The sums that are numbers. They're compared with a plain version in tests/.
 - That the benchmark's full sheet gets the answers that it got before the tuning.
 - That a cell takes eight bytes, how it prints, and that ten million are summed in under a second.

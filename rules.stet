@@ -61,5 +61,24 @@ spec fn first_error_in(range: [Cell]) -> Cell? { range.first_where(cell => cell.
 
 spec fn has_a_number(range: [Cell]) -> Bool { range.any(cell => cell.is_number()) }
 
-// Each integer counts once, and the total has no limit.
+// Each integer counts once, and the total may be wider than 64 bits.
 spec fn sum_of_integers(range: [Cell]) -> Int { range.sum(cell => cell.as_integer() else 0) }
+
+// Adds each number to `start` once, from first to last, rounding at every step.
+spec fn sum_of_numbers(range: [Cell], start: F64) -> F64 {
+  last = range.last() else return start
+  before = sum_of_numbers(range[..range.size - 1], start)
+  if last.as_number() is some(number) { before + number } else { before }
+}
+
+// The rules of `sum`, which leave each range only one answer.
+spec fn is_sum_of(range: [Cell], answer: Cell) -> Bool {
+  integers = sum_of_integers(range)
+  if first_error_in(range) is some(first) {
+    answer == first
+  } else if not has_a_number(range) and -(1 << 50) < integers < 1 << 50 {
+    answer.as_integer() is some(total) and total == integers
+  } else {
+    is_double_answer(answer, sum_of_numbers(range, 0.0) + F64(integers))
+  }
+}

@@ -9,13 +9,14 @@ part of cells
 // that integer. Otherwise the numbers are added from first to last and the integers' total after
 // them, which gives a number, or #NUM! in place of a NaN.
 pub fn sum(range: [Cell]) -> Cell {
-  claim if first_error_in(range) is some(first) { result == first }
-  claim if first_error_in(range) is none
-      and not has_a_number(range)
-      and sum_of_integers(range).abs() < 1 << 50 {
-    result.as_integer() is some(total) and total == sum_of_integers(range)
-  } else {
-    not result.is_integer()
+  claim is_sum_of(range, result)
+  claim if range.any(cell => cell.is_error()) { result.is_error() }
+  claim is_fit_to_show(result)
+  claim result != Cell.from_number(-0.0)
+
+  proof numbers_alone_count(range, 0.0)
+  prove every integers: F64 { is_running_total(sum_of_numbers(range, 0.0) + integers) } by {
+    total_keeps_running(sum_of_numbers(range, 0.0), integers)
   }
 
   if range.size <= block_size { sum_short(range) } else { sum_long(range) }
@@ -24,15 +25,9 @@ pub fn sum(range: [Cell]) -> Cell {
 // A single block needs no 128-bit total.
 simd fn sum_short(range: [Cell]) -> Cell {
   require range.size <= block_size
-  claim if first_error_in(range) is some(first) { result == first }
-  claim if first_error_in(range) is none
-      and not has_a_number(range)
-      and sum_of_integers(range).abs() < 1 << 50 {
-    result.as_integer() is some(total) and total == sum_of_integers(range)
-  } else {
-    not result.is_integer()
-  }
+  claim is_sum_of(range, result)
 
+  proof numbers_alone_count(range, 0.0)
   block = sum_block(range, 0.0)
   if block.first_error is some(error) { return error }
   if not block.has_number and Integer.of(block.integers) is some(total) {
@@ -43,21 +38,16 @@ simd fn sum_short(range: [Cell]) -> Cell {
 }
 
 simd fn sum_long(range: [Cell]) -> Cell {
-  claim if first_error_in(range) is some(first) { result == first }
-  claim if first_error_in(range) is none
-      and not has_a_number(range)
-      and sum_of_integers(range).abs() < 1 << 50 {
-    result.as_integer() is some(total) and total == sum_of_integers(range)
-  } else {
-    not result.is_integer()
-  }
+  claim is_sum_of(range, result)
 
   var numbers = 0.0, integers: i128 = 0, has_number = false
   for start in 0..range.size by block_size {
     invariant has_no_error(range, start)
     invariant integers == sum_of_integers(range[..start])
     invariant has_number == has_a_number(range[..start])
+    invariant identical(numbers, sum_of_numbers(range[..start], 0.0))
 
+    proof numbers_alone_count(range[..start], 0.0)
     proof block_adds_on(range, start, min(start + block_size, range.size))
     block = sum_block(range[start..min(start + block_size, range.size)], numbers)
     if block.first_error is some(error) { return error }
@@ -67,6 +57,7 @@ simd fn sum_long(range: [Cell]) -> Cell {
     has_number = has_number or block.has_number
   }
 
+  proof numbers_alone_count(range, 0.0)
   if not has_number and min_integer <= integers <= max_integer {
     return integer_cell(Int(integers))
   }

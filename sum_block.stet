@@ -32,9 +32,13 @@ type BlockSum {
 // Each loop starts where the one before it met a row that it couldn't handle.
 inline fn sum_block(block: [Cell], numbers_before: F64) -> BlockSum {
   require block.size <= block_size
+  proved require is_running_total(numbers_before)
   claim result.first_error == first_error_in(block)
   claim if result.first_error is none { result.integers == sum_of_integers(block) }
   claim if result.first_error is none { result.has_number == has_a_number(block) }
+  claim if result.first_error is none {
+    identical(result.numbers, sum_of_numbers(block, numbers_before))
+  }
 
   if block.size < lanes { return sum_few(block, numbers_before) }
 
@@ -42,8 +46,9 @@ inline fn sum_block(block: [Cell], numbers_before: F64) -> BlockSum {
   while at + lanes < block.size {
     invariant has_no_error(block, at) and sum_of_integers(block[..at]) == 0
     invariant has_a_number(block[..at]) == (at > 0)
+    invariant identical(totals.numbers, sum_of_numbers(block[..at], numbers_before))
 
-    proof row_adds_on(block, at)
+    proof row_adds_on(block, at, numbers_before)
     numbers = add_as_numbers(totals.numbers, block, at)
     if numbers.is_nan() { break }
     totals.numbers = numbers
@@ -55,10 +60,12 @@ inline fn sum_block(block: [Cell], numbers_before: F64) -> BlockSum {
     invariant has_no_error(block, at)
     invariant lanes_hold(totals.integers, sum_of_integers(block[..at]), at)
     invariant has_a_number(block[..at]) == (starts_with_numbers or any_is_set(totals.saw_number))
+    invariant identical(totals.numbers, sum_of_numbers(block[..at], numbers_before))
 
-    proof row_adds_on(block, at)
+    proof row_adds_on(block, at, numbers_before)
     row = row_at(block, at)
     if first_lane(row, bits => bits & integer_tag != integer_tag) is not none { break }
+    proof no_numbers_add_nothing(totals.numbers, row)
     totals.add_integers(row)
     at += lanes
   }
@@ -67,8 +74,9 @@ inline fn sum_block(block: [Cell], numbers_before: F64) -> BlockSum {
     invariant has_no_error(block, at)
     invariant lanes_hold(totals.integers, sum_of_integers(block[..at]), at)
     invariant has_a_number(block[..at]) == (starts_with_numbers or any_is_set(totals.saw_number))
+    invariant identical(totals.numbers, sum_of_numbers(block[..at], numbers_before))
 
-    proof row_adds_on(block, at)
+    proof row_adds_on(block, at, numbers_before)
     row = row_at(block, at)
     if error_lane(row) is some(k) { return BlockSum { first_error: block[at + k] } }
     totals.add_mixed(row)
@@ -80,7 +88,7 @@ inline fn sum_block(block: [Cell], numbers_before: F64) -> BlockSum {
     return BlockSum { first_error: block[block.size - lanes + k] }
   }
 
-  proof last_row_adds_on(block, at, row)
+  proof last_row_adds_on(block, at, row, numbers_before)
   totals.add_mixed(row)
 
   saw_number = first_lane(totals.saw_number, bits => bits != 0) is not none
@@ -94,16 +102,22 @@ inline fn sum_block(block: [Cell], numbers_before: F64) -> BlockSum {
 // Sums a block that's shorter than a row.
 inline fn sum_few(block: [Cell], numbers_before: F64) -> BlockSum {
   proved require block.size < lanes
+  proved require is_running_total(numbers_before)
   claim result.first_error == first_error_in(block)
   claim if result.first_error is none { result.integers == sum_of_integers(block) }
   claim if result.first_error is none { result.has_number == has_a_number(block) }
+  claim if result.first_error is none {
+    identical(result.numbers, sum_of_numbers(block, numbers_before))
+  }
 
   var numbers = numbers_before, integers: u64 = 0, has_number = false
   for at, cell in block {
     invariant Int.wrap(integers) == sum_of_integers(block[..at])
     invariant Int.wrap(integers).abs() <= at * max_integer
     invariant has_number == has_a_number(block[..at])
+    invariant identical(numbers, sum_of_numbers(block[..at], numbers_before))
 
+    proof cell_adds_on(block, at, numbers_before)
     if cell.is_error() { return BlockSum { first_error: cell } }
     numbers += F64.from_bits(bits_if(cell.is_number(), cell.bits))
     integers = integers +% bits_if(cell.is_integer(), cell.bits -% zero_integer_bits)
@@ -136,6 +150,7 @@ inline fn Totals.add_mixed(edit self, row: Row) {
   }
 
   claim any_is_set(@saw_number) == (any_is_set(old @saw_number) or has_number_lane(row))
+  claim identical(@numbers, plus_numbers_in(old @numbers, row))
 
   var numbers = [0.0; lanes]
   for k in 0..lanes {
@@ -154,6 +169,7 @@ inline fn Totals.add_mixed(edit self, row: Row) {
 inline fn add_as_numbers(total: F64, block: [Cell], at: Size) -> F64 {
   require at + lanes <= block.size
   claim result.is_nan() or every i in at..at + lanes { block[i].is_number() }
+  claim result.is_nan() or identical(result, plus_numbers_in(total, bits_at(block, at)))
 
   block.prefetch(at + prefetch_distance)
   total

@@ -47,28 +47,79 @@ spec fn bits_at(block: [Cell], at: Int) -> Row {
   [block[at].bits, block[at + 1].bits, block[at + 2].bits, block[at + 3].bits]
 }
 
-proof fn cell_adds_on(range: [Cell], at: Int) {
-  require 0 <= at < range.size
+// What the cell with these bits adds to the numbers' total.
+spec fn number_in(bits: u64) -> F64 {
+  if bits < boolean_tag { F64.from_bits(bits) } else { 0.0 }
+}
+
+spec fn plus_numbers_in(total: F64, row: Row) -> F64 {
+  total + number_in(row[0]) + number_in(row[1]) + number_in(row[2]) + number_in(row[3])
+}
+
+// The loops skip a cell by adding 0.0, which changes no total but -0.0. A total that starts as 0.0
+// never becomes that.
+spec fn is_running_total(total: F64) -> Bool { not identical(total, -0.0) }
+
+proof fn total_keeps_running(total: F64, number: F64) {
+  require is_running_total(total)
+  claim is_running_total(total + number)
+  claim identical(total + 0.0, total)
+}
+
+proof fn numbers_alone_count(range: [Cell], start: F64) {
+  require is_running_total(start)
+  claim is_running_total(sum_of_numbers(range, start))
+  claim has_a_number(range) or identical(sum_of_numbers(range, start), start)
+
+  if range.last() is some(last) {
+    before = range[..range.size - 1]
+    numbers_alone_count(before, start)
+    total_keeps_running(sum_of_numbers(before, start), last.as_number() else 0.0)
+  }
+}
+
+proof fn no_numbers_add_nothing(total: F64, row: Row) {
+  claim if is_running_total(total) and not has_number_lane(row) {
+    identical(plus_numbers_in(total, row), total)
+  }
+
+  if is_running_total(total) { total_keeps_running(total, 0.0) }
+}
+
+proof fn cell_adds_on(range: [Cell], at: Int, start: F64) {
+  require 0 <= at < range.size, is_running_total(start)
+  claim is_running_total(sum_of_numbers(range[..at], start))
+  claim identical(
+    sum_of_numbers(range[..at + 1], start),
+    sum_of_numbers(range[..at], start) + number_in(range[at].bits),
+  )
   claim sum_of_integers(range[..at + 1])
     == sum_of_integers(range[..at]) + integer_in(range[at].bits)
   claim has_a_number(range[..at + 1]) == (has_a_number(range[..at]) or range[at].bits < boolean_tag)
+
+  numbers_alone_count(range[..at], start)
 }
 
-proof fn row_adds_on(block: [Cell], at: Int) {
-  require 0 <= at, at + lanes <= block.size
+proof fn row_adds_on(block: [Cell], at: Int, start: F64) {
+  require 0 <= at, at + lanes <= block.size, is_running_total(start)
+  claim is_running_total(sum_of_numbers(block[..at], start))
+  claim identical(
+    sum_of_numbers(block[..at + lanes], start),
+    plus_numbers_in(sum_of_numbers(block[..at], start), bits_at(block, at)),
+  )
   claim sum_of_integers(block[..at + lanes])
     == sum_of_integers(block[..at]) + integers_in(bits_at(block, at))
   claim has_a_number(block[..at + lanes])
     == (has_a_number(block[..at]) or has_number_lane(bits_at(block, at)))
 
-  cell_adds_on(block, at)
-  cell_adds_on(block, at + 1)
-  cell_adds_on(block, at + 2)
-  cell_adds_on(block, at + 3)
+  cell_adds_on(block, at, start)
+  cell_adds_on(block, at + 1, start)
+  cell_adds_on(block, at + 2, start)
+  cell_adds_on(block, at + 3, start)
 }
 
-proof fn last_row_adds_on(block: [Cell], at: Int, row: Row) {
-  require 0 <= block.size - lanes <= at <= block.size
+proof fn last_row_adds_on(block: [Cell], at: Int, row: Row, start: F64) {
+  require 0 <= block.size - lanes <= at <= block.size, is_running_total(start)
   require every k in 0..lanes {
     row[k]
       == if block.size - lanes + k < at {
@@ -79,12 +130,18 @@ proof fn last_row_adds_on(block: [Cell], at: Int, row: Row) {
   }
 
   claim sum_of_integers(block) == sum_of_integers(block[..at]) + integers_in(row)
+  claim identical(
+    sum_of_numbers(block, start),
+    plus_numbers_in(sum_of_numbers(block[..at], start), row),
+  )
   claim has_a_number(block) == (has_a_number(block[..at]) or has_number_lane(row))
 
-  cell_adds_on(block, block.size - 4)
-  cell_adds_on(block, block.size - 3)
-  cell_adds_on(block, block.size - 2)
-  cell_adds_on(block, block.size - 1)
+  cell_adds_on(block, block.size - 4, start)
+  cell_adds_on(block, block.size - 3, start)
+  cell_adds_on(block, block.size - 2, start)
+  cell_adds_on(block, block.size - 1, start)
+  numbers_alone_count(block[..at], start)
+  total_keeps_running(sum_of_numbers(block[..at], start), 0.0)
   cases block.size - at
 }
 
@@ -94,4 +151,21 @@ proof fn block_adds_on(range: [Cell], start: Int, end: Int) {
     == sum_of_integers(range[..start]) + sum_of_integers(range[start..end])
   claim has_a_number(range[..end])
     == (has_a_number(range[..start]) or has_a_number(range[start..end]))
+  claim identical(
+    sum_of_numbers(range[..end], 0.0),
+    sum_of_numbers(range[start..end], sum_of_numbers(range[..start], 0.0)),
+  )
+
+  numbers_carry_over(range, start, end)
+}
+
+proof fn numbers_carry_over(range: [Cell], start: Int, end: Int) {
+  require 0 <= start <= end <= range.size
+  decreases end - start
+  claim identical(
+    sum_of_numbers(range[..end], 0.0),
+    sum_of_numbers(range[start..end], sum_of_numbers(range[..start], 0.0)),
+  )
+
+  if start < end { numbers_carry_over(range, start, end - 1) }
 }
