@@ -88,7 +88,7 @@ allocate nothing, and start no threads.
 - `sum` gives the answer that Arithmetic describes, to the last bit, for a range of any size. So it
   gives the first error, counts each cell exactly once, and never wraps the integers' total.
 - A sum is never the NaN, negative zero, a boolean or a string.
-- Nothing in the package panics.
+- Nothing in the package panics. Arithmetic and `sum` allocate nothing, and `sum` always finishes.
 
 ## What's only tested
 - That the benchmark's full sheet gets the answers that it got before the tuning.

@@ -38,6 +38,7 @@ pub inline fn Cell.add(self, other: Cell) -> Cell {
   }
 
   claim is_fit_to_show(result)
+  claim never allocates
 
   prove if @whole_value() is some(a) and other.whole_value() is some(b) {
     a + b == 0 or identical(F64(a) + F64(b), F64(a + b))
@@ -58,6 +59,7 @@ pub inline fn Cell.subtract(self, other: Cell) -> Cell {
   }
 
   claim is_fit_to_show(result)
+  claim never allocates
 
   prove if @whole_value() is some(a) and other.whole_value() is some(b) {
     a - b == 0 or identical(F64(a) - F64(b), F64(a - b))
@@ -80,6 +82,7 @@ pub inline fn Cell.multiply(self, other: Cell) -> Cell {
   }
 
   claim is_fit_to_show(result)
+  claim never allocates
 
   combine(self, other, product_bits, (x, y) => x * y)
 }
@@ -93,6 +96,7 @@ pub inline fn Cell.divide(self, other: Cell) -> Cell {
   }
 
   claim is_fit_to_show(result)
+  claim never allocates
 
   proof {
     counts_as_its_double(self)
@@ -121,6 +125,7 @@ pub inline fn Cell.negate(self) -> Cell {
   claim if @whole_value() is some(a) { result.as_integer() == -a }
   claim if @as_number() is some(x) { is_double_answer(result, -x) }
   claim is_fit_to_show(result)
+  claim never allocates
 
   operand = @operand()
   if operand.has_integer_tag() {

@@ -13,6 +13,8 @@ pub fn sum(range: [Cell]) -> Cell {
   claim if range.any(cell => cell.is_error()) { result.is_error() }
   claim is_fit_to_show(result)
   claim result != Cell.from_number(-0.0)
+  claim never allocates
+  claim terminates
 
   proof numbers_alone_count(range, 0.0)
   prove every integers: F64 { is_running_total(sum_of_numbers(range, 0.0) + integers) } by {
