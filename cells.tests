@@ -54,6 +54,22 @@ test "the layout is the one that's documented" {
   expect Cell.from_integer(max_integer).bits == 0xffff_ffff_ffff_ffff
 }
 
+// The claims name a code by its case, so this is what ties each to the label that a user sees.
+test "each error code keeps its position and its label" {
+  (code, position, label) = each(
+    (ErrorCode.empty_intersection, u64(0), "#NULL!"),
+    (ErrorCode.division_by_zero, u64(1), "#DIV/0!"),
+    (ErrorCode.wrong_kind, u64(2), "#VALUE!"),
+    (ErrorCode.bad_reference, u64(3), "#REF!"),
+    (ErrorCode.unknown_name, u64(4), "#NAME?"),
+    (ErrorCode.bad_number, u64(5), "#NUM!"),
+    (ErrorCode.not_available, u64(6), "#N/A"),
+  )
+
+  expect Cell.from_error(code).bits == 0xfff3_0000_0000_0000 + position
+  expect "{Cell.from_error(code)}" == label
+}
+
 test "a value unpacks as it was packed" (value: Value) {
   unpacked = Cell.pack(value).unpack()
   if value is :number(number) {
@@ -66,6 +82,8 @@ test "a value unpacks as it was packed" (value: Value) {
 test "each kind is told apart and printed" {
   (value, kind, text) = each(
     (Value.number(-2.5), Kind.number, "-2.5"),
+    (Value.number(-0.0), Kind.number, "0"),
+    (Value.number(1.0), Kind.number, "1"),
     (Value.number(F64.nan()), Kind.number, "NaN"),
     (Value.integer(-7), Kind.integer, "-7"),
     (Value.boolean(true), Kind.boolean, "TRUE"),

@@ -87,6 +87,34 @@ fn pairs_near_the_ends() -> List<Pair> {
   pairs
 }
 
+fn fill_from_doubles(edit out: [Cell], patterns: [u64]) {
+  for row in 0..out.size { out[row] = Cell.from_number(F64.from_bits(patterns[row])) }
+}
+
+// Reads a column of raw doubles, as from a file, where a NaN may have any other kind's pattern.
+fn check_doubles() {
+  var patterns = List<u64>()
+  for top in [0, 0x3ff0, 0x7fef] + List.filled_by(16, tag => 0x7ff0 + tag) {
+    for sign in [u64(0), u64(1) << 63] {
+      for low in [0, 1, 6, 0xffff_ffff, 0xffff_ffff_ffff] {
+        patterns.push(sign | (u64(top) << 48) | u64(low))
+      }
+    }
+  }
+
+  for shift in 0..widest_vector {
+    column = List.filled(shift, u64(0)) + patterns + List.filled(widest_vector, u64(0))
+    var out = List.filled(column.size, Cell.from_string(0))
+    fill_from_doubles(edit out, column)
+    for row, bits in column {
+      is_nan = bits & 0x7fff_ffff_ffff_ffff > 0x7ff0_0000_0000_0000
+      if out[row].bits != if is_nan { 0x7ff8_0000_0000_0000 } else { bits } {
+        panic("the double {bits.hex(16)} was stored as {bits_of(out[row])}")
+      }
+    }
+  }
+}
+
 fn check_sum(values: [Value]) {
   total = cells.sum(values.map(value => Cell.pack(value)))
   expected = Cell.pack(plain_sum(values))
@@ -118,6 +146,7 @@ fn check_sums(size: Size, rows: [Int]) {
 }
 
 fn main() {
+  check_doubles()
   check_arithmetic(edge_pairs())
   check_arithmetic(pairs_near_the_ends())
   for size in 2..=17 { check_sums(size, List.filled_by(size - 1, row => row)) }
