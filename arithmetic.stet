@@ -98,11 +98,6 @@ pub inline fn Cell.divide(self, other: Cell) -> Cell {
   claim is_fit_to_show(result)
   claim never allocates
 
-  proof {
-    counts_as_its_double(self)
-    counts_as_its_double(other)
-  }
-
   divisor = other.operand().to_double()
   quotient = @operand().to_double() / divisor
   is_by_zero = divisor == 0.0
@@ -171,7 +166,6 @@ inline fn product_bits(a: Cell, b: Cell) -> u64 {
   }
 
   proof if a.as_integer() is some(m) and b.as_integer() is some(n) {
-    prove identical(a.to_double(), F64(m)) and identical(b.to_double(), F64(n))
     if min_integer <= m * n <= max_integer {
       product_that_fits_is_exact(m, n)
     } else {

@@ -17,9 +17,7 @@ pub fn sum(range: [Cell]) -> Cell {
   claim terminates
 
   proof numbers_alone_count(range, 0.0)
-  prove every integers: F64 { is_running_total(sum_of_numbers(range, 0.0) + integers) } by {
-    total_keeps_running(sum_of_numbers(range, 0.0), integers)
-  }
+  prove every integers: F64 { is_running_total(sum_of_numbers(range, 0.0) + integers) }
 
   if range.size <= block_size { sum_short(range) } else { sum_long(range) }
 }
@@ -29,7 +27,6 @@ simd fn sum_short(range: [Cell]) -> Cell {
   require range.size <= block_size
   claim is_sum_of(range, result)
 
-  proof numbers_alone_count(range, 0.0)
   block = sum_block(range, 0.0)
   if block.first_error is some(error) { return error }
   if not block.has_number and Integer.of(block.integers) is some(total) {
@@ -59,7 +56,6 @@ simd fn sum_long(range: [Cell]) -> Cell {
     has_number = has_number or block.has_number
   }
 
-  proof numbers_alone_count(range, 0.0)
   if not has_number and min_integer <= integers <= max_integer {
     return integer_cell(Int(integers))
   }

@@ -45,10 +45,8 @@ inline fn sum_block(block: [Cell], numbers_before: F64) -> BlockSum {
   var totals = Totals { numbers: numbers_before }, at: Size = 0
   while at + lanes < block.size {
     invariant has_no_error(block, at) and sum_of_integers(block[..at]) == 0
-    invariant has_a_number(block[..at]) == (at > 0)
     invariant identical(totals.numbers, sum_of_numbers(block[..at], numbers_before))
 
-    proof row_adds_on(block, at, numbers_before)
     numbers = add_as_numbers(totals.numbers, block, at)
     if numbers.is_nan() { break }
     totals.numbers = numbers
@@ -65,7 +63,6 @@ inline fn sum_block(block: [Cell], numbers_before: F64) -> BlockSum {
     proof row_adds_on(block, at, numbers_before)
     row = row_at(block, at)
     if first_lane(row, bits => bits & integer_tag != integer_tag) is not none { break }
-    proof no_numbers_add_nothing(totals.numbers, row)
     totals.add_integers(row)
     at += lanes
   }
@@ -112,11 +109,6 @@ inline fn sum_few(block: [Cell], numbers_before: F64) -> BlockSum {
 
   var numbers = numbers_before, integers: u64 = 0, has_number = false
   for at, cell in block {
-    invariant Int.wrap(integers) == sum_of_integers(block[..at])
-    invariant Int.wrap(integers).abs() <= at * max_integer
-    invariant has_number == has_a_number(block[..at])
-    invariant identical(numbers, sum_of_numbers(block[..at], numbers_before))
-
     proof cell_adds_on(block, at, numbers_before)
     if cell.is_error() { return BlockSum { first_error: cell } }
     numbers += F64.from_bits(bits_if(cell.is_number(), cell.bits))

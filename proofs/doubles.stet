@@ -34,7 +34,6 @@ proof fn bias_comes_off(n: Integer) {
   claim identical(F64.from_bits(u64(integer_bias_bits + n)) - integer_bias, F64(n))
 
   bits_are_consecutive(n + whole_bias)
-  prove identical(F64.from_bits(u64(integer_bias_bits + n)), F64(n + whole_bias))
   prove identical(F64(n + whole_bias) - integer_bias, F64(n))
 }
 
@@ -45,18 +44,12 @@ proof fn is_its_own_floor(n: Int) {
   claim F64(n).floor() == F64(n)
   claim Int(F64(n).floor()) == n
 
-  prove F64(n).abs() <= 1e16
-  prove Int(F64(n)) == n
-
   if n >= 0 {
     prove F64(Int(F64(n))) == F64(n).floor()
   } else {
     prove F64(Int(F64(n))) == F64(n).ceil()
     prove F64(n).ceil().floor() == F64(n).ceil()
-    prove identical(F64(n).ceil(), F64(n))
   }
-
-  prove F64(n).floor() == F64(n)
 }
 
 // The first integer that's too wide, as a double.
@@ -75,16 +68,13 @@ proof fn near_is_exact(x: F64, n: Int) {
   require 1 << 52 < n < 1 << 53, (x - F64(n)).abs() <= 0.9
   claim identical(x, F64(n))
 
-  prove F64(n - 1) - F64(n) == -1.0
-  prove F64(n + 1) - F64(n) == 1.0
-
   subtracting_keeps_order(x, F64(n - 1), F64(n))
   subtracting_keeps_order(F64(n + 1), x, F64(n))
+
+  // So x lies between n's neighbors, and only one pattern of bits does.
   prove F64(n - 1) < x < F64(n + 1)
   bits_are_consecutive(n - 1)
-  bits_are_consecutive(n)
   bits_are_consecutive(n + 1)
-  prove F64(n - 1).bits() < x.bits() < F64(n + 1).bits()
 }
 
 proof fn subtracting_keeps_order(x: F64, y: F64, amount: F64) {
@@ -122,8 +112,6 @@ proof fn bias_rounds_to_the_end(product: F64) {
   require product.abs() <= 1e31
   claim if product - too_wide >= -0.25 { product + integer_bias >= integer_bias + too_wide }
   claim if product - -too_wide <= 0.25 { product + integer_bias <= integer_bias - too_wide }
-
-  prove if product - too_wide >= -0.25 { product >= too_wide - 0.375 }
 }
 
 proof fn wide_product_stays_wide(a: Integer, b: Integer) {

@@ -78,14 +78,6 @@ proof fn numbers_alone_count(range: [Cell], start: F64) {
   }
 }
 
-proof fn no_numbers_add_nothing(total: F64, row: Row) {
-  claim if is_running_total(total) and not has_number_lane(row) {
-    identical(plus_numbers_in(total, row), total)
-  }
-
-  if is_running_total(total) { total_keeps_running(total, 0.0) }
-}
-
 proof fn cell_adds_on(range: [Cell], at: Int, start: F64) {
   require 0 <= at < range.size, is_running_total(start)
   claim is_running_total(sum_of_numbers(range[..at], start))
@@ -142,7 +134,6 @@ proof fn last_row_adds_on(block: [Cell], at: Int, row: Row, start: F64) {
   cell_adds_on(block, block.size - 1, start)
   numbers_alone_count(block[..at], start)
   total_keeps_running(sum_of_numbers(block[..at], start), 0.0)
-  cases block.size - at
 }
 
 proof fn block_adds_on(range: [Cell], start: Int, end: Int) {
@@ -155,17 +146,4 @@ proof fn block_adds_on(range: [Cell], start: Int, end: Int) {
     sum_of_numbers(range[..end], 0.0),
     sum_of_numbers(range[start..end], sum_of_numbers(range[..start], 0.0)),
   )
-
-  numbers_carry_over(range, start, end)
-}
-
-proof fn numbers_carry_over(range: [Cell], start: Int, end: Int) {
-  require 0 <= start <= end <= range.size
-  decreases end - start
-  claim identical(
-    sum_of_numbers(range[..end], 0.0),
-    sum_of_numbers(range[start..end], sum_of_numbers(range[..start], 0.0)),
-  )
-
-  if start < end { numbers_carry_over(range, start, end - 1) }
 }
