@@ -33,12 +33,7 @@ type BlockSum {
 inline fn sum_block(block: [Cell], numbers_before: F64) -> BlockSum {
   require block.size <= block_size
   proved require is_running_total(numbers_before)
-  claim result.first_error == first_error_in(block)
-  claim if result.first_error is none { result.integers == sum_of_integers(block) }
-  claim if result.first_error is none { result.has_number == has_a_number(block) }
-  claim if result.first_error is none {
-    identical(result.numbers, sum_of_numbers(block, numbers_before))
-  }
+  claim result.describes(block, numbers_before)
 
   if block.size < lanes { return sum_few(block, numbers_before) }
 
@@ -55,10 +50,7 @@ inline fn sum_block(block: [Cell], numbers_before: F64) -> BlockSum {
 
   starts_with_numbers = at > 0
   while at + lanes < block.size {
-    invariant has_no_error(block, at)
-    invariant lanes_hold(totals.integers, sum_of_integers(block[..at]), at)
-    invariant has_a_number(block[..at]) == (starts_with_numbers or any_is_set(totals.saw_number))
-    invariant identical(totals.numbers, sum_of_numbers(block[..at], numbers_before))
+    invariant totals.describes(block, at, numbers_before, starts_with_numbers)
 
     proof row_adds_on(block, at, numbers_before)
     row = row_at(block, at)
@@ -68,10 +60,7 @@ inline fn sum_block(block: [Cell], numbers_before: F64) -> BlockSum {
   }
 
   while at + lanes < block.size {
-    invariant has_no_error(block, at)
-    invariant lanes_hold(totals.integers, sum_of_integers(block[..at]), at)
-    invariant has_a_number(block[..at]) == (starts_with_numbers or any_is_set(totals.saw_number))
-    invariant identical(totals.numbers, sum_of_numbers(block[..at], numbers_before))
+    invariant totals.describes(block, at, numbers_before, starts_with_numbers)
 
     proof row_adds_on(block, at, numbers_before)
     row = row_at(block, at)
@@ -100,12 +89,7 @@ inline fn sum_block(block: [Cell], numbers_before: F64) -> BlockSum {
 inline fn sum_few(block: [Cell], numbers_before: F64) -> BlockSum {
   proved require block.size < lanes
   proved require is_running_total(numbers_before)
-  claim result.first_error == first_error_in(block)
-  claim if result.first_error is none { result.integers == sum_of_integers(block) }
-  claim if result.first_error is none { result.has_number == has_a_number(block) }
-  claim if result.first_error is none {
-    identical(result.numbers, sum_of_numbers(block, numbers_before))
-  }
+  claim result.describes(block, numbers_before)
 
   var numbers = numbers_before, integers: u64 = 0, has_number = false
   for at, cell in block {
@@ -185,14 +169,7 @@ inline fn row_at(block: [Cell], at: Size) -> Row {
 // summed. That saves a loop over the leftover cells, whose end would be mispredicted.
 inline fn last_row(block: [Cell], at: Size) -> Row {
   require lanes <= block.size
-  claim every k in 0..lanes {
-    result[k]
-      == if block.size - lanes + k < at {
-        zero_integer_bits
-      } else {
-        block[block.size - lanes + k].bits
-      }
-  }
+  claim is_last_row(result, block, at)
 
   start = block.size - lanes
   var row = row_at(block, start)

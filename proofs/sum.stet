@@ -2,6 +2,29 @@
 
 part of cells
 
+spec fn BlockSum.describes(self, block: [Cell], numbers_before: F64) -> Bool {
+  @first_error == first_error_in(block)
+    and if @first_error is none {
+      @integers == sum_of_integers(block)
+        and @has_number == has_a_number(block)
+        and identical(@numbers, sum_of_numbers(block, numbers_before))
+    }
+}
+
+// Each cell before `at` has been counted once, and no other has. Each loop hands this on.
+spec fn Totals.describes(
+  self,
+  block: [Cell],
+  at: Int,
+  numbers_before: F64,
+  starts_with_numbers: Bool,
+) -> Bool {
+  has_no_error(block, at)
+    and lanes_hold(@integers, sum_of_integers(block[..at]), at)
+    and has_a_number(block[..at]) == (starts_with_numbers or any_is_set(@saw_number))
+    and identical(@numbers, sum_of_numbers(block[..at], numbers_before))
+}
+
 spec fn has_no_error(range: [Cell], end: Int) -> Bool {
   0 <= end <= range.size and every i in 0..end { not range[i].is_error() }
 }
@@ -47,6 +70,13 @@ spec fn bits_at(block: [Cell], at: Int) -> Row {
   [block[at].bits, block[at + 1].bits, block[at + 2].bits, block[at + 3].bits]
 }
 
+spec fn is_last_row(row: Row, block: [Cell], at: Int) -> Bool {
+  start = block.size - lanes
+  start >= 0 and every k in 0..lanes {
+    row[k] == if start + k < at { zero_integer_bits } else { block[start + k].bits }
+  }
+}
+
 // What the cell with these bits adds to the numbers' total.
 spec fn number_in(bits: u64) -> F64 {
   if bits < boolean_tag { F64.from_bits(bits) } else { 0.0 }
@@ -66,6 +96,7 @@ proof fn total_keeps_running(total: F64, number: F64) {
   claim identical(total + 0.0, total)
 }
 
+// A range never makes the total -0.0, and one with no number leaves it as it was.
 proof fn numbers_alone_count(range: [Cell], start: F64) {
   require is_running_total(start)
   claim is_running_total(sum_of_numbers(range, start))
@@ -78,6 +109,7 @@ proof fn numbers_alone_count(range: [Cell], start: F64) {
   }
 }
 
+// The next four lemmas say how the rules' totals grow by a cell, a row, the last row and a block.
 proof fn cell_adds_on(range: [Cell], at: Int, start: F64) {
   require 0 <= at < range.size, is_running_total(start)
   claim is_running_total(sum_of_numbers(range[..at], start))
@@ -112,15 +144,7 @@ proof fn row_adds_on(block: [Cell], at: Int, start: F64) {
 
 proof fn last_row_adds_on(block: [Cell], at: Int, row: Row, start: F64) {
   require 0 <= block.size - lanes <= at <= block.size, is_running_total(start)
-  require every k in 0..lanes {
-    row[k]
-      == if block.size - lanes + k < at {
-        zero_integer_bits
-      } else {
-        block[block.size - lanes + k].bits
-      }
-  }
-
+  require is_last_row(row, block, at)
   claim sum_of_integers(block) == sum_of_integers(block[..at]) + integers_in(row)
   claim identical(
     sum_of_numbers(block, start),

@@ -103,7 +103,7 @@ fn check_doubles() {
   }
 
   for shift in 0..widest_vector {
-    column = List.filled(shift, u64(0)) + patterns + List.filled(widest_vector, u64(0))
+    column = List.filled(shift, u64(0)) + copy patterns + List.filled(widest_vector, u64(0))
     var out = List.filled(column.size, Cell.from_string(0))
     fill_from_doubles(edit out, column)
     for row, bits in column {
