@@ -21,9 +21,9 @@
 4. An integer that's too wide is refused. No integer, stored or computed, is ever cut short or wrapped.
 5. An error is never lost: if an operand or a cell in the range is an error, so is the answer.
 6. Summing ten million mixed cells takes a fraction of a second.
+7. Arithmetic and `sum` never give the NaN, a boolean or a string, and a sum is never negative zero.
 
 ## Other rules
 - The sum of an empty range, or of one with only booleans and strings, is the integer 0.
-- A sum is never negative zero.
 - A cell prints as a spreadsheet would show it, so both zeros print as `0`, and the integer 1 and the
   number 1.0 both as `1`. A string prints as `<string 3>`, since its text is in the caller's table.

@@ -83,13 +83,27 @@ allocate nothing, and start no threads.
 - Every cell is exactly one kind, and no value has two different cells.
 - Every NaN becomes the number `7ff8_0000_0000_0000`, and every other double is stored as its own bits.
 - `from_integer` refuses exactly the integers outside the range.
-- The five operations follow all five rules under Arithmetic, for every pair of cells.
+- The five operations follow all five rules under Arithmetic, whatever cells they're given. So adding,
+  subtracting or multiplying integers gives the exact integer whenever it fits, and otherwise a number.
 - No operation gives the NaN, a boolean or a string.
 - `sum` gives the answer that Arithmetic describes, to the last bit, for a range of any size. So it
   gives the first error, counts each cell exactly once, and never wraps the integers' total.
 - A sum is never the NaN, negative zero, a boolean or a string.
 - Nothing in the package panics. Arithmetic and `sum` allocate nothing, and `sum` always finishes.
 
+The claims are at the top of each function, in words that rules.stet defines. The lemmas are in proofs/.
+
+### Where the proofs stop
+- "The nearest double" is proved to be what one operation on doubles, or one conversion to a double,
+  gives from the exact operands. That such a step rounds to the nearest is the language's promise.
+  Tests compare wide products, and totals beyond 64 bits, with 128-bit arithmetic.
+- The proofs are about the source. The vector code that the compiler makes from it is only tested.
+
 ## What's only tested
+- That a built program's vector loops give the answers of the plain versions in tests/plain.stet.
+  test/edge_columns.stet puts infinities, NaNs, both zeros, every other kind and integers near the
+  range's ends in every lane. It runs only the code for the processor that it's on.
 - That the benchmark's full sheet gets the answers that it got before the tuning.
-- That a cell takes eight bytes, how it prints, and that ten million are summed in under a second.
+- That a cell takes eight bytes, and how it prints, including each error's label.
+- That ten million cells are summed in under a second. No test checks the other times under Speed, or
+  that a caller's loop becomes vector code. See that with `stet asm fill bench/sheet.stet`.
