@@ -39,7 +39,10 @@ inline fn sum_block(block: [Cell], numbers_before: F64) -> BlockSum {
 
   var totals = Totals { numbers: numbers_before }, at: Size = 0
   while at + lanes < block.size {
+    // So far there have been only numbers, which leaves nothing for the other totals.
     invariant has_no_error(block, at) and sum_of_integers(block[..at]) == 0
+
+    // Each of them has been added once.
     invariant identical(totals.numbers, sum_of_numbers(block[..at], numbers_before))
 
     numbers = add_as_numbers(totals.numbers, block, at)
