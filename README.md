@@ -79,7 +79,8 @@ allocate nothing, and start no threads.
   because the processor can't predict the caller's branch on the kind.
 
 ## What's proved
-- Every value comes out with the kind and value that went in, infinities and negative zero included.
+- Every value comes out with the kind and value that went in, infinities and negative zero included,
+  whether it goes in by `pack` or a `from_` function, and comes out by `unpack` or an `as_` method.
 - Every cell is exactly one kind, and no value has two different cells.
 - Every NaN becomes the number `7ff8_0000_0000_0000`, and every other double is stored as its own bits.
 - `from_integer` refuses exactly the integers outside the range.

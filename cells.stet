@@ -191,6 +191,15 @@ pub fn Cell.pack(value: Value) -> Cell {
 }
 
 pub fn Cell.unpack(self) -> Value {
+  // The round trips alone would let `pack` and `unpack` agree on a wrong value.
+  claim match result {
+    :number(number) => @as_number() is some(held) and identical(held, number)
+    :integer(integer) => @as_integer() == integer
+    :boolean(boolean) => @as_boolean() == boolean
+    :string(handle) => @as_string() == handle
+    :error(code) => @as_error() == code
+  }
+
   if @as_number() is some(number) { return :number(number) }
   if @as_integer() is some(integer) { return :integer(integer) }
   if @as_boolean() is some(boolean) { return :boolean(boolean) }
