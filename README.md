@@ -97,7 +97,8 @@ The claims are at the top of each function, in words that rules.stet defines. Th
 ### Where the proofs stop
 - "The nearest double" is proved to be what one operation on doubles, or one conversion to a double,
   gives from the exact operands. That such a step rounds to the nearest is the language's promise.
-  Tests compare wide products, and totals beyond 64 bits, with 128-bit arithmetic.
+  Tests compare wide products with 128-bit arithmetic, and check totals of up to 69 bits that lie at
+  or beside the midpoint of two doubles.
 - The proofs are about the source. The vector code that the compiler makes from it is only tested.
 
 ## What's only tested

@@ -145,6 +145,36 @@ fn check_sums(size: Size, rows: [Int]) {
   }
 }
 
+// Integer cells that add up to `total`.
+fn integers_totaling(total: i128) -> List<Cell> {
+  widest = Cell.from_integer(if total < 0 { -max_integer } else { max_integer })
+  rest = Cell.from_integer(Int(total % max_integer))
+  List.filled(Size(total.abs() / max_integer), widest) + [rest]
+}
+
+// Sums integers to a total that's midway between two doubles, or one away from that. `sum` and the
+// plain version round by the same conversion, so here the answer is made with no rounding at all.
+fn check_wide_total(significand: Int, spacing: Int, past_midway: Int) {
+  total = i128(significand) * spacing + spacing / 2 + past_midway
+  rounds_up = past_midway > 0 or (past_midway == 0 and significand % 2 == 1)
+  nearest = F64(significand + Int(rounds_up)) * F64(spacing)
+  for sign in [1, -1] {
+    answer = cells.sum(integers_totaling(total * sign))
+    if answer != Cell.from_number(nearest * F64(sign)) {
+      panic("a total of {total * sign} came to {bits_of(answer)}, which isn't the nearest double")
+    }
+  }
+}
+
+// These totals have from 54 to 69 bits.
+fn check_wide_totals() {
+  for extra_bits in 1..=16 {
+    for significand in [1 << 52, (1 << 52) + 1, (1 << 53) - 2, (1 << 53) - 1] {
+      for past_midway in -1..=1 { check_wide_total(significand, 1 << extra_bits, past_midway) }
+    }
+  }
+}
+
 fn main() {
   check_doubles()
   check_arithmetic(edge_pairs())
@@ -153,4 +183,5 @@ fn main() {
 
   // A block has 4,096 cells, so these pairs are at the ends of one, and on both sides of a join.
   check_sums(4099, [0, 4091, 4094, 4095, 4096, 4097])
+  check_wide_totals()
 }
