@@ -107,5 +107,5 @@ The claims are at the top of each function, in words that rules.stet defines. Th
   range's ends in every lane. It runs only the code for the processor that it's on.
 - That the benchmark's full sheet gets the answers that it got before the tuning.
 - That a cell takes eight bytes, and how it prints, including each error's label.
-- That ten million cells are summed in under a second. No test checks the other times under Speed, or
-  that a caller's loop becomes vector code. See that with `stet asm fill bench/sheet.stet`.
+- That a caller's loop down a column becomes vector code on x86-64, for each of the five operations.
+- That ten million cells are summed in under a second. No test checks the other times under Speed.

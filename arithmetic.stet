@@ -9,7 +9,7 @@
 //
 // Each operation is inlined, and uses only what AVX2 can do to four cells at once, so a caller's
 // loop down a column becomes vector code with no branch on the kinds. A 64-bit integer product
-// would prevent that. After an edit, check with `stet asm fill bench/sheet.stet`.
+// would prevent that. test/stays_vector.sh checks this.
 
 part of cells
 
