@@ -73,6 +73,8 @@ allocate nothing, and start no threads.
 - **Fill one column at a time.** A loop such as `out[row] = a[row].add(b[row])` becomes vector code,
   and takes about 2 ns a cell whatever the kinds are. Filling all 30 columns of each row in turn took
   about 20 ns a cell, which is up to 30% slower than before the tuning.
+- **On x86-64, that loop needs AVX2.** Without it the loop goes a cell at a time, and takes about
+  three times as long.
 - **Use `sum` for a total.** It takes about 1 ns a cell. A chain of `total = total.add(cell)` can't
   use vectors, and takes 3 to 10 ns a cell, where it took 2 to 4 ns before the tuning.
 - **Reading is slowest where the kinds are in random order,** at about 8 ns a cell against 1 ns,
@@ -104,8 +106,9 @@ The claims are at the top of each function, in words that rules.stet defines. Th
 ## What's only tested
 - That a built program's vector loops give the answers of the plain versions in tests/plain.stet.
   test/edge_columns.stet puts infinities, NaNs, both zeros, every other kind and integers near the
-  range's ends in every lane. It runs only the code for the processor that it's on.
+  range's ends in every lane. On x86-64 it's run again as a processor without AVX2 would run it.
+  Only the machine that the tests are on is covered, so run them on any other kind that you use.
 - That the benchmark's full sheet gets the answers that it got before the tuning.
 - That a cell takes eight bytes, and how it prints, including each error's label.
-- That a caller's loop down a column becomes vector code on x86-64, for each of the five operations.
+- That a caller's loop down a column becomes vector code for AVX2, in each of the five operations.
 - That ten million cells are summed in under a second. No test checks the other times under Speed.
