@@ -4,6 +4,9 @@
 - **Should integer arithmetic that leaves the integer range be an error?** The spec refuses an
   integer that's too wide. That's taken to be about making a cell. A spreadsheet shows
   100000000 × 100000000 as 1E+16, so arithmetic gives the nearest double, and its kind says so.
+- **Should a number print as a spreadsheet shows it?** The spec says nothing of printing, so a number
+  prints as any double does. A spreadsheet rounds to 15 digits, and shows 0.1 + 0.2 as 0.3. That would
+  also stop a rounded product from looking like an exact integer, but different numbers would print alike.
 - **Is an empty cell wanted?** The spec lists five kinds and none is empty, so there isn't one. The
   layout has tags to spare.
 - **Who owns the string table?** The spec asks for a single value type, so the engine does. A handle
@@ -25,5 +28,7 @@
 
 ## Other rules
 - The sum of an empty range, or of one with only booleans and strings, is the integer 0.
-- A cell prints as a spreadsheet would show it, so both zeros print as `0`, and the integer 1 and the
-  number 1.0 both as `1`. A string prints as `<string 3>`, since its text is in the caller's table.
+- A number prints with the fewest digits that identify it, as in `0.30000000000000004`, `1e+21`,
+  `-Infinity` and `NaN`. Both zeros print as `0`, and the integer 1 and the number 1.0 both as `1`.
+- A boolean prints as `TRUE` or `FALSE`, and an error as its label. A string prints as `<string 3>`,
+  since its text is in the caller's table.

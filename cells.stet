@@ -210,8 +210,8 @@ pub fn Cell.unpack(self) -> Value {
 // No value has two cells, which is why `==` can compare the bits.
 claim every cell: Cell { Cell.pack(cell.unpack()) == cell }
 
-// A cell prints much as a spreadsheet shows it. A string's text is in the caller's table, so only
-// its handle is printed.
+// A number prints as any F64 does, and isn't rounded to a spreadsheet's 15 digits. A string's text
+// is in the caller's table, so only its handle is printed.
 Cell is Shown {
   fn text(self) -> Text {
     match @unpack() {

@@ -84,6 +84,10 @@ test "each kind is told apart and printed" {
     (Value.number(-2.5), Kind.number, "-2.5"),
     (Value.number(-0.0), Kind.number, "0"),
     (Value.number(1.0), Kind.number, "1"),
+    (Value.number(0.1 + 0.2), Kind.number, "0.30000000000000004"),
+    (Value.number(1e16), Kind.number, "10000000000000000"),
+    (Value.number(1e21), Kind.number, "1e+21"),
+    (Value.number(-F64.infinity()), Kind.number, "-Infinity"),
     (Value.number(F64.nan()), Kind.number, "NaN"),
     (Value.integer(-7), Kind.integer, "-7"),
     (Value.boolean(true), Kind.boolean, "TRUE"),
