@@ -37,6 +37,9 @@ Each check is one comparison, after a mask for the last three. An `as_` method r
 other kind. `kind()` names the kind, `unpack()` gives a `Value` to match on, and `Cell.pack` undoes
 that. `bits` is the raw u64, whose layout is at the top of cells.stet.
 
+Only `from_integer` fails in a way that you can catch. `Value.integer(n)` and `StringHandle(n)` panic
+in your code if `n` is out of range, so check outside input first, as with `cells.Integer.of(n)`.
+
 `==` compares kind and bits, so the NaN equals itself, 0.0 differs from -0.0, and the integer 1
 differs from the number 1.0.
 
@@ -101,6 +104,8 @@ The claims are at the top of each function, in words that rules.stet defines. Th
   gives from the exact operands. That such a step rounds to the nearest is the language's promise.
   Tests compare wide products with 128-bit arithmetic, and check totals of up to 69 bits that lie at
   or beside the midpoint of two doubles.
+- That nothing is allocated is checked in this package's own native code, and not for JavaScript. To
+  have it checked in your program, put `claim never allocates` on the function that calls it.
 - The proofs are about the source. The vector code that the compiler makes from it is only tested.
 
 ## What's only tested

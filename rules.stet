@@ -1,5 +1,5 @@
-// The words that the claims on arithmetic and on `sum` use. They read a cell only as a caller can,
-// and share no helper with the code that they judge.
+// The words that the claims on arithmetic and on `sum` use. They read a cell only as a caller can.
+// The code that they judge uses the `is_` checks too, so those rest on the claims in cells.stet.
 
 part of cells
 

@@ -24,6 +24,11 @@ test "numbers are added in order, so large ones that cancel don't overflow" {
     == number(0.0)
 }
 
+test "the integers' total is added after the numbers, wherever the integers are" {
+  expect sum([integer(100), number(-100.0), number(0.1)]) == number(0.09999999999999432)
+  expect integer(100).add(number(-100.0)).add(number(0.1)) == number(0.1)
+}
+
 test "an integer total that's too wide becomes the nearest double" {
   expect sum([integer(max_integer - 1), integer(1)]) == integer(max_integer)
   expect sum([integer(min_integer + 1), integer(-1)]) == integer(min_integer)
