@@ -4,7 +4,8 @@
 // 1. An operand that's an error is passed along, the left one first.
 // 2. A string gives #VALUE!.
 // 3. Dividing by zero gives #DIV/0!.
-// 4. Two integers add, subtract or multiply to an integer if it fits. A boolean counts as 0 or 1.
+// 4. Two integers add, subtract or multiply to an integer if it fits. A boolean counts as 0 or 1,
+//    and a blank as 0.
 // 5. The rest is worked out in doubles, and gives a number, or #NUM! in place of a NaN.
 //
 // Each operation is inlined, and uses only what AVX2 can do to four cells at once, so a caller's
@@ -16,15 +17,14 @@ part of cells
 // The doubles from 2^52 to 2^53 are consecutive integers with consecutive bits. So for any Integer
 // n, the double `integer_bias + n` and n's cell differ only in their top thirteen bits, and
 // `exponent_flip` turns each into the other. AVX2 has no instruction for those conversions.
+// The cell has all of the flipped bits set, so clearing them does the same, and also turns a blank
+// into the double for 0.
 //
 // The bias is 5 * 2^50. The upper half of those doubles would work too, but the proof of `multiply`
 // needs the lower half, where the prover's bound on a rounding is tighter.
 const exponent_flip: u64 = 0xbcc8_0000_0000_0000
 const integer_bias_bits = zero_integer_bits ^ exponent_flip
 const integer_bias = F64.from_bits(integer_bias_bits)
-
-// Only an integer has all of these bits set.
-const integer_tag: u64 = 0xfff8_0000_0000_0000
 
 pub inline fn Cell.add(self, other: Cell) -> Cell {
   claim passes_errors_along(self, other, result)
@@ -44,7 +44,7 @@ pub inline fn Cell.add(self, other: Cell) -> Cell {
     a + b == 0 or identical(F64(a) + F64(b), F64(a + b))
   }
 
-  combine(self, other, (a, b) => a.bits +% b.bits -% zero_integer_bits, (x, y) => x + y)
+  combine(self, other, sum_bits, (x, y) => x + y)
 }
 
 pub inline fn Cell.subtract(self, other: Cell) -> Cell {
@@ -65,7 +65,7 @@ pub inline fn Cell.subtract(self, other: Cell) -> Cell {
     a - b == 0 or identical(F64(a) - F64(b), F64(a - b))
   }
 
-  combine(self, other, (a, b) => a.bits -% b.bits +% zero_integer_bits, (x, y) => x - y)
+  combine(self, other, difference_bits, (x, y) => x - y)
 }
 
 pub inline fn Cell.multiply(self, other: Cell) -> Cell {
@@ -123,16 +123,16 @@ pub inline fn Cell.negate(self) -> Cell {
   claim never allocates
 
   operand = @operand()
-  if operand.has_integer_tag() {
-    return Cell { bits: zero_integer_bits -% operand.bits +% zero_integer_bits }
+  if operand.is_whole() {
+    return Cell { bits: (zero_integer_bits +% integer_bias_bits) -% operand.biased_bits() }
   }
 
   number_or_error(self, self, -F64.from_bits(operand.bits))
 }
 
-// Given two integers, `on_integers` returns the bits of the exact answer's cell if it fits, and
-// otherwise any bits that aren't an integer's. A sum or a difference that's too wide either falls
-// below first_integer_bits, or wraps past zero and lands far below it.
+// Given two whole cells, `on_integers` returns the bits of the exact answer's cell if it fits, and
+// otherwise any bits below first_integer_bits. A sum or a difference that's too wide either falls
+// below that, or wraps past zero and lands far below it.
 inline fn combine(
   left: Cell,
   right: Cell,
@@ -147,7 +147,7 @@ inline fn combine(
   a = left.operand()
   b = right.operand()
   exact = on_integers(a, b)
-  if a.has_integer_tag() & b.has_integer_tag() and exact >= first_integer_bits {
+  if a.is_whole() & b.is_whole() and is_below(first_integer_bits - 1, exact) {
     return Cell { bits: exact }
   }
 
@@ -155,9 +155,17 @@ inline fn combine(
   number_or_error(left, right, on_numbers(a.to_double(), b.to_double()))
 }
 
+inline fn sum_bits(a: Cell, b: Cell) -> u64 {
+  a.biased_bits() +% b.biased_bits() +% (zero_integer_bits - 2 * integer_bias_bits)
+}
+
+inline fn difference_bits(a: Cell, b: Cell) -> u64 {
+  a.biased_bits() -% b.biased_bits() +% zero_integer_bits
+}
+
 // A product that fits is exact as a double, and rounding never brings a wider one into the range.
 inline fn product_bits(a: Cell, b: Cell) -> u64 {
-  claim if a.as_integer() is some(m) and b.as_integer() is some(n) {
+  claim if a.as_whole() is some(m) and b.as_whole() is some(n) {
     if min_integer <= m * n <= max_integer {
       result == zero_integer_bits + m * n
     } else {
@@ -165,7 +173,7 @@ inline fn product_bits(a: Cell, b: Cell) -> u64 {
     }
   }
 
-  proof if a.as_integer() is some(m) and b.as_integer() is some(n) {
+  proof if a.as_whole() is some(m) and b.as_whole() is some(n) {
     if min_integer <= m * n <= max_integer {
       product_that_fits_is_exact(m, n)
     } else {
@@ -178,29 +186,37 @@ inline fn product_bits(a: Cell, b: Cell) -> u64 {
 
 // Turns a boolean into the integer 0 or 1, and leaves any other cell as it is.
 inline fn Cell.operand(self) -> Cell {
-  claim result.as_integer() == @whole_value()
+  claim result.as_whole() == @whole_value()
   claim @is_boolean() or result == self
 
   Cell { bits: @bits ^ bits_if(@is_boolean(), boolean_tag ^ zero_integer_bits) }
 }
 
-// The value of a number or an integer. Any other kind is a NaN, and so is any answer made from it.
+// A number or a whole cell as a double. Any other kind is a NaN, and so is any answer made from it.
 inline fn Cell.to_double(self) -> F64 {
   claim if @as_number() is some(x) { identical(result, x) }
-  claim if @as_integer() is some(n) { identical(result, F64(n)) }
-  claim if not @is_number() and not @is_integer() { result.is_nan() }
+  claim if @as_whole() is some(n) { identical(result, F64(n)) }
+  claim if not @is_number() and @as_whole() is none { result.is_nan() }
 
-  proof if @as_integer() is some(n) {
-    prove @bits ^ exponent_flip == integer_bias_bits + n
-    bias_comes_off(n)
-  }
+  proof if @as_whole() is some(n) { bias_comes_off(n) }
 
-  biased = F64.from_bits(@bits ^ bits_if(@has_integer_tag(), exponent_flip))
-  biased - F64.from_bits(bits_if(@has_integer_tag(), integer_bias_bits))
+  F64.from_bits(@biased_bits()) - F64.from_bits(bits_if(@is_whole(), integer_bias_bits))
 }
 
-// The same as `is_integer`, whose unsigned comparison takes AVX2 twice as many instructions.
-inline fn Cell.has_integer_tag(self) -> Bool { ~@bits & integer_tag == 0 }
+// The bits of the double `integer_bias + n` for a whole cell n, and any other cell's own bits.
+inline fn Cell.biased_bits(self) -> u64 {
+  claim if @as_whole() is some(n) { result == integer_bias_bits + n } else { result == @bits }
+
+  @bits & ~bits_if(@is_whole(), exponent_flip)
+}
+
+// A whole cell is an integer, or a blank, which stands for 0. With `>=` this takes AVX2 more
+// instructions, and with `is_below` scalar code branches on the kind.
+inline fn Cell.is_whole(self) -> Bool { @bits > blank_bits - 1 }
+
+spec fn Cell.as_whole(self) -> Integer? {
+  if @is_blank() { 0 } else { @as_integer() }
+}
 
 // In vector code, a choice with zero is one AND, which is cheaper than a choice of two values.
 inline fn bits_if(condition: Bool, bits: u64) -> u64 {

@@ -7,9 +7,13 @@
 //     fff1_0000_0000_000b                          a boolean b
 //     fff2_0000_hhhh_hhhh                          a string handle h
 //     fff3_0000_0000_000c                          an error code c
+//     fff4_0000_0000_0000                          the blank
 //     fff8_0000_0000_0001 to ffff_ffff_ffff_ffff   an integer n, as fffc_0000_0000_0000 + n
 //
 // So checking a kind takes one comparison, after a mask for the three that have a tag.
+//
+// The blank is the integer 0 with one bit cleared, and only integers are above it. That's what lets
+// arithmetic and `sum` take it for 0 at almost no cost, so a new kind's bits belong below it.
 
 pub module
 
@@ -27,6 +31,7 @@ const tag_mask: u64 = 0xffff_0000_0000_0000
 const boolean_tag: u64 = 0xfff1_0000_0000_0000
 const string_tag: u64 = 0xfff2_0000_0000_0000
 const error_tag: u64 = 0xfff3_0000_0000_0000
+const blank_bits: u64 = 0xfff4_0000_0000_0000
 const first_integer_bits: u64 = 0xfff8_0000_0000_0001
 const zero_integer_bits: u64 = 0xfffc_0000_0000_0000
 
@@ -47,7 +52,7 @@ pub table ErrorCode  | label: Str {
   not_available      | "#N/A"
 }
 
-pub type Kind = number | integer | boolean | string | error
+pub type Kind = number | integer | boolean | string | error | blank
 
 // What a cell holds, in a form to `match` on. It's twice the size, so store the Cell.
 pub type Value =
@@ -56,6 +61,7 @@ pub type Value =
   | boolean(Bool)
   | string(StringHandle)
   | error(ErrorCode)
+  | blank
 
 // The failure for an integer that doesn't fit in a cell.
 pub data TooWide { integer: Int }
@@ -76,16 +82,18 @@ spec fn is_in_layout(bits: u64) -> Bool {
     or boolean_tag <= bits <= boolean_tag + 1
     or string_tag <= bits <= string_tag + u32.max_value()
     or error_tag <= bits < error_tag + u64(ErrorCode.all.size)
+    or bits == blank_bits
     or bits >= first_integer_bits
 }
 
-// Every cell passes exactly one of the five checks.
+// Every cell passes exactly one of the six checks.
 claim every cell: Cell {
   Int(cell.is_number())
       + Int(cell.is_integer())
       + Int(cell.is_boolean())
       + Int(cell.is_string())
       + Int(cell.is_error())
+      + Int(cell.is_blank())
     == 1
 }
 
@@ -126,12 +134,20 @@ pub fn Cell.from_error(code: ErrorCode) -> Cell {
   Cell { bits: error_tag | u64(Int(code)) }
 }
 
+// The cell with nothing in it.
+pub fn Cell.blank() -> Cell {
+  claim result.is_blank()
+
+  Cell { bits: blank_bits }
+}
+
 // Says whether the cell holds a double. An integer is a kind of its own.
 pub fn Cell.is_number(self) -> Bool { @bits <= last_number_bits }
 pub fn Cell.is_integer(self) -> Bool { @bits >= first_integer_bits }
 pub fn Cell.is_boolean(self) -> Bool { @bits & tag_mask == boolean_tag }
 pub fn Cell.is_string(self) -> Bool { @bits & tag_mask == string_tag }
 pub fn Cell.is_error(self) -> Bool { @bits & tag_mask == error_tag }
+pub fn Cell.is_blank(self) -> Bool { @bits == blank_bits }
 
 // Each `as_` method returns none for a cell of any other kind, and never converts.
 pub fn Cell.as_number(self) -> F64? {
@@ -167,7 +183,7 @@ pub fn Cell.as_error(self) -> ErrorCode? {
 pub fn Cell.kind(self) -> Kind {
   claim (result == :number) == @is_number() and (result == :integer) == @is_integer()
   claim (result == :boolean) == @is_boolean() and (result == :string) == @is_string()
-  claim (result == :error) == @is_error()
+  claim (result == :error) == @is_error() and (result == :blank) == @is_blank()
 
   match @unpack() {
     :number(_) => :number
@@ -175,6 +191,7 @@ pub fn Cell.kind(self) -> Kind {
     :boolean(_) => :boolean
     :string(_) => :string
     :error(_) => :error
+    :blank => :blank
   }
 }
 
@@ -187,6 +204,7 @@ pub fn Cell.pack(value: Value) -> Cell {
     :boolean(boolean) => Cell.from_boolean(boolean)
     :string(handle) => Cell.from_string(handle)
     :error(code) => Cell.from_error(code)
+    :blank => Cell.blank()
   }
 }
 
@@ -198,13 +216,15 @@ pub fn Cell.unpack(self) -> Value {
     :boolean(boolean) => @as_boolean() == boolean
     :string(handle) => @as_string() == handle
     :error(code) => @as_error() == code
+    :blank => @is_blank()
   }
 
   if @as_number() is some(number) { return :number(number) }
   if @as_integer() is some(integer) { return :integer(integer) }
   if @as_boolean() is some(boolean) { return :boolean(boolean) }
   if @as_string() is some(handle) { return :string(handle) }
-  :error(@as_error() else panic("a cell has one of the five kinds"))
+  if @is_blank() { return :blank }
+  :error(@as_error() else panic("a cell has one of the six kinds"))
 }
 
 // No value has two cells, which is why `==` can compare the bits.
@@ -220,6 +240,7 @@ Cell is Shown {
       :boolean(boolean) => if boolean { "TRUE" } else { "FALSE" }
       :string(handle) => "<string {handle}>"
       :error(code) => code.label
+      :blank => ""
     }
   }
 }

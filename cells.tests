@@ -45,10 +45,30 @@ test "booleans, handles and error codes come back" (boolean: Bool, position: u32
   expect Cell.from_error(code).as_error() == code
 }
 
+test "a blank is a blank, and nothing else" {
+  blank = Cell.blank()
+  expect blank.is_blank() and blank.unpack() == :blank
+  expect not (blank.is_number() or blank.is_integer() or blank.is_boolean())
+  expect not (blank.is_string() or blank.is_error())
+  expect blank.as_number() is none and blank.as_integer() is none and blank.as_boolean() is none
+  expect blank.as_string() is none and blank.as_error() is none
+  expect blank == Cell.blank()
+
+  zero = each(Cell.from_integer(0), Cell.from_number(0.0), Cell.from_boolean(false))
+  expect blank != zero and not zero.is_blank()
+}
+
+test "a NaN with the blank's own bits becomes the reserved NaN" {
+  cell = Cell.from_number(F64.from_bits(Cell.blank().bits))
+  expect cell.bits == 0x7ff8_0000_0000_0000
+  expect not cell.is_blank()
+}
+
 test "the layout is the one that's documented" {
   expect Cell.from_boolean(true).bits == 0xfff1_0000_0000_0001
   expect Cell.from_string(0xffff_ffff).bits == 0xfff2_0000_ffff_ffff
   expect Cell.from_error(:not_available).bits == 0xfff3_0000_0000_0006
+  expect Cell.blank().bits == 0xfff4_0000_0000_0000
   expect Cell.from_integer(min_integer).bits == 0xfff8_0000_0000_0001
   expect Cell.from_integer(0).bits == 0xfffc_0000_0000_0000
   expect Cell.from_integer(max_integer).bits == 0xffff_ffff_ffff_ffff
@@ -94,6 +114,7 @@ test "each kind is told apart and printed" {
     (Value.boolean(false), Kind.boolean, "FALSE"),
     (Value.string(3), Kind.string, "<string 3>"),
     (Value.error(:division_by_zero), Kind.error, "#DIV/0!"),
+    (Value.blank, Kind.blank, ""),
   )
 
   expect Cell.pack(value).kind() == kind

@@ -19,7 +19,7 @@ spec fn Cell.whole_value(self) -> Int? {
   match @as_boolean() {
     some(true) => 1
     some(false) => 0
-    none => @as_integer()
+    none => if @is_blank() { 0 } else { @as_integer() }
   }
 }
 
@@ -51,8 +51,8 @@ spec fn is_double_answer(answer: Cell, double: F64) -> Bool {
   }
 }
 
-// Whatever the rules say, a formula never shows a NaN, and never makes up a boolean or a handle
-// into the caller's string table.
+// Whatever the rules say, a formula never shows a NaN, and never makes up a blank, a boolean or a
+// handle into the caller's string table.
 spec fn is_fit_to_show(answer: Cell) -> Bool {
   answer.is_integer() or answer.is_error() or (answer.as_number() is some(x) and not x.is_nan())
 }

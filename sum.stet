@@ -2,8 +2,8 @@
 
 part of cells
 
-// Adds up a range as a spreadsheet's SUM does: booleans and strings are skipped, and the first
-// error is the answer.
+// Adds up a range as a spreadsheet's SUM does: blanks, booleans and strings are skipped, and the
+// first error is the answer.
 //
 // Integers are added exactly. If there's no number in the range and their total fits, the answer is
 // that integer. Otherwise the numbers are added from first to last and the integers' total after

@@ -15,6 +15,9 @@ const lanes = 4
 // since the next subtotal is likely to be there.
 const prefetch_distance = 1024
 
+// Only an integer has all of these bits set.
+const integer_tag: u64 = 0xfff8_0000_0000_0000
+
 // The bits of neighboring cells.
 type Row = [u64; lanes]
 

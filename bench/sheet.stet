@@ -105,6 +105,7 @@ fn read_back(column: [Cell]) -> u64 {
       :boolean => trues += Int(cell.as_boolean() else panic("it's a boolean"))
       :string => handles += Int(cell.as_string() else panic("it's a string"))
       :error => codes += 1 + Int(cell.as_error() else panic("it's an error"))
+      :blank => {}
     }
   }
 

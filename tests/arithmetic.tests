@@ -1,6 +1,6 @@
 import random
 import ../cells { Cell, Value, max_integer, min_integer }
-import ./helpers { boolean, error, integer, number, string }
+import ./helpers { blank, boolean, error, integer, number, string }
 import ./plain { edge_values, plain_answer }
 
 test "integers stay integers, and a number makes the answer a number" {
@@ -48,6 +48,17 @@ test "negating" {
   expect boolean(true).negate() == integer(-1)
   expect string().negate() == error(:wrong_kind)
   expect number(F64.nan()).negate() == error(:bad_number)
+}
+
+test "a blank counts as the integer 0" {
+  expect blank().add(integer(5)) == integer(5)
+  expect blank().subtract(blank()) == integer(0)
+  expect blank().multiply(number(2.5)) == number(0.0)
+  expect blank().divide(integer(4)) == number(0.0)
+  expect blank().negate() == integer(0)
+  expect integer(7).divide(blank()) == error(:division_by_zero)
+  expect blank().add(string()) == error(:wrong_kind)
+  expect blank().add(error(:not_available)) == error(:not_available)
 }
 
 fn expect_plain_answers(left: Value, right: Value) {

@@ -6,12 +6,14 @@ import ../cells { ErrorCode, Integer, Value }
 pub type Operator = add | subtract | multiply | divide
 
 // The rules for mixing kinds, on unpacked values and with 128-bit integers.
-// allow(may-not-terminate): each call turns one of the two operands from a boolean into an integer.
+// allow(may-not-terminate): each call turns one of the two operands into an integer.
 pub fn plain_answer(operator: Operator, left: Value, right: Value) -> Value {
   match (left, right) {
     (:error(_), _) => left
     (_, :error(_)) => right
     (:string(_), _) | (_, :string(_)) => :error(:wrong_kind)
+    (:blank, _) => plain_answer(operator, :integer(0), right)
+    (_, :blank) => plain_answer(operator, left, :integer(0))
     (:boolean(a), _) => plain_answer(operator, :integer(Int(a)), right)
     (_, :boolean(b)) => plain_answer(operator, left, :integer(Int(b)))
     (:integer(a), :integer(b)) => plain_on_integers(operator, a, b)
@@ -51,7 +53,7 @@ pub fn plain_sum(values: [Value]) -> Value {
     match value {
       :number(x) => numbers.push(x)
       :integer(n) => integers += n
-      :boolean(_) | :string(_) => {}
+      :blank | :boolean(_) | :string(_) => {}
       :error(_) => return value
     }
   }
@@ -73,5 +75,6 @@ pub fn edge_values() -> List<Value> {
     + extremes.map(x => Value.number(x))
     + integers.map(n => Value.integer(n))
     + others
+    + [Value.blank]
     + ErrorCode.all.map(code => Value.error(code))
 }

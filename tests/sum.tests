@@ -1,6 +1,6 @@
 import random
 import ../cells { Cell, Value, max_integer, min_integer, sum }
-import ./helpers { boolean, error, integer, number, string }
+import ./helpers { blank, boolean, error, integer, number, string }
 import ./plain { edge_values, plain_sum }
 
 test "booleans and strings are skipped" {
@@ -9,6 +9,13 @@ test "booleans and strings are skipped" {
   expect sum([integer(2), boolean(true), string(), integer(-5)]) == integer(-3)
   expect sum([integer(2), string(), number(0.5)]) == number(2.5)
   expect sum([number(-0.0), string()]) == number(0.0)
+}
+
+test "blanks are skipped" {
+  expect sum([blank()]) == integer(0)
+  expect sum([blank(), boolean(true), string()]) == integer(0)
+  expect sum([integer(4), blank(), number(2.5), boolean(true), string(), blank(), integer(-2)])
+    == number(4.5)
 }
 
 test "infinities are summed, but a NaN is #NUM!" {
