@@ -14,7 +14,7 @@ None.
 5. An error is never lost: if an operand or a cell in the range is an error, so is the answer. The only
    exceptions are COUNT, which skips errors, and COUNTA, which counts them.
 6. The sum and each summary of ten million mixed cells take a fraction of a second, on one core, and
-   allocate nothing. Blanks don't slow the sum, or the filling of a formula column.
+   allocate nothing. In the sum and in a formula column, a blank costs no more time than the integer 0.
 7. Arithmetic, the sum and the summaries never give the NaN, a boolean, a string or a blank, and a sum
    is never negative zero.
 8. In arithmetic, a blank gives exactly what the integer 0 would give in its place.

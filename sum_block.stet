@@ -32,7 +32,8 @@ type BlockSum {
 // Sums a block, adding its numbers on to `numbers_before` from first to last.
 //
 // Most columns hold only numbers or only integers, so a quicker loop for each of those goes first.
-// Each loop starts where the one before it met a row that it couldn't handle.
+// Each loop starts where the one before it met a row that it couldn't handle. The loop for integers
+// handles blanks too, but the one for numbers doesn't, since that would slow it by a fifth.
 inline fn sum_block(block: [Cell], numbers_before: F64) -> BlockSum {
   require block.size <= block_size
   proved require is_running_total(numbers_before)
@@ -60,7 +61,7 @@ inline fn sum_block(block: [Cell], numbers_before: F64) -> BlockSum {
 
     proof row_adds_on(block, at, numbers_before)
     row = row_at(block, at)
-    if first_lane(row, bits => bits & integer_tag != integer_tag) is not none { break }
+    if first_lane(row, bits => is_below(bits, blank_bits)) is not none { break }
     totals.add_integers(row)
     at += lanes
   }
@@ -113,14 +114,17 @@ inline fn sum_few(block: [Cell], numbers_before: F64) -> BlockSum {
 // lie.
 type Totals { numbers: F64, integers: Row = [0; lanes], saw_number: Row = [0; lanes] }
 
+// Setting the tag's bits turns a blank into the integer 0.
 inline fn Totals.add_integers(edit self, row: Row) {
-  proved require every k in 0..lanes { row[k] >= first_integer_bits }
+  proved require every k in 0..lanes { row[k] == blank_bits or row[k] >= first_integer_bits }
   proved require has_room(@integers)
   claim every k in 0..lanes {
     Int.wrap(@integers[k]) == Int.wrap(old @integers[k]) + integer_in(row[k])
   }
 
-  for k in 0..lanes { @integers[k] = @integers[k] +% (row[k] -% zero_integer_bits) }
+  for k in 0..lanes {
+    @integers[k] = @integers[k] +% ((row[k] | integer_tag) -% zero_integer_bits)
+  }
 }
 
 // A branch on each cell's kind would often be mispredicted, so every cell adds to both totals, and

@@ -1,7 +1,7 @@
 // Times an engine that makes a sheet of 30 columns, and recalculates 30 formula columns from it.
 // It calls the package as any engine would: a cell at a time, from plain loops on one thread.
 //
-//     stet build bench/sheet.stet -o tmp/sheet && tmp/sheet [ROWS RECALCULATIONS]
+//     stet build bench/sheet.stet -o tmp/sheet && tmp/sheet [ROWS RECALCULATIONS [PERCENT_BLANK]]
 //
 // A digest of the answers goes to standard output, and the times go to standard error.
 
@@ -62,6 +62,17 @@ fn Sheet.new(rows: Size) -> Sheet {
 
   outputs = List.filled_by(formula_count, _ => List.filled(rows, Cell.from_number(0.0)))
   Sheet { inputs, outputs, subtotal_ends }
+}
+
+fn Sheet.make_gaps(edit self, percent_blank: Size) {
+  if percent_blank == 0 { return }
+
+  var rng = random.new(2)
+  for edit column in @inputs {
+    for edit cell in column {
+      if rng.below(100) < percent_blank { cell = Cell.blank() }
+    }
+  }
 }
 
 // Each operator gets three pairs of like columns and three of unlike ones.
@@ -144,8 +155,9 @@ fn lap(edit start: MonotonicTime) -> Duration {
   now - replace(edit start, now)
 }
 
-fn run(rows: Size, recalculations: Size) {
+fn run(rows: Size, recalculations: Size, percent_blank: Size = 0) {
   var start = Clock.monotonic(), sheet = Sheet.new(rows), times = Times {}, digest: u64 = 0
+  sheet.make_gaps(percent_blank)
   making = lap(edit start)
   for _ in 0..recalculations { digest = mix(digest, sheet.recalculate(edit times)) }
 
@@ -159,8 +171,9 @@ fn main() -> u8 {
   match Env.args().map(arg => Size.of(try arg.to_int())) {
     [] => run(1_000_000, 20)
     [some(rows), some(recalculations)] => run(rows, recalculations)
+    [some(rows), some(recalculations), some(percent)] => run(rows, recalculations, percent)
     else => {
-      Log.line("usage: sheet [ROWS RECALCULATIONS]")
+      Log.line("usage: sheet [ROWS RECALCULATIONS [PERCENT_BLANK]]")
       return 2
     }
   }

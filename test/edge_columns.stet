@@ -123,12 +123,14 @@ fn check_sum(values: [Value]) {
   }
 }
 
-// Each of these columns is summed by a different loop.
+// Each of the first three columns is summed by a different loop. The rest are those with gaps.
 fn columns_to_sum(size: Size) -> List<List<Value>> {
   prices = List.filled_by(size, row => Value.number(0.1 * F64(row + 1)))
   widest = List.filled_by(size, row => Value.integer(Integer(max_integer - row)))
   mixed = List.filled_by(size, row => [Value.string(1), prices[row], widest[row]][row % 3])
-  [prices, widest, mixed]
+  full: List<List<Value>> = [prices, widest, mixed]
+  with_gaps = full.map(column => List.filled_by(size, row => [column[row], Value.blank][row % 2]))
+  full + with_gaps
 }
 
 // Puts each pair of edge values side by side, starting at each of the rows.

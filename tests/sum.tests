@@ -112,6 +112,19 @@ test "an odd cell is noticed at any place among numbers or integers" {
   }
 }
 
+test "an odd cell is noticed at any place among blanks, with integers or without" {
+  size = each(4, 5, 8, 9, 13)
+  spacing = each(2, 5, 100)
+  column = List.filled_by(size, i => if i % spacing == 1 { Value.integer(i - 5) } else { :blank })
+  for at in 0..size {
+    var values = copy column
+    for odd in edge_values() {
+      values[at] = odd
+      expect_plain_sum(values)
+    }
+  }
+}
+
 test "any numbers alone, or integers alone, give the plain version's sum" (
   numbers: List<F64>,
   integers: List<cells.Integer>,
