@@ -1,4 +1,4 @@
-// The words that the claims on arithmetic and on `sum` use. They read a cell only as a caller can.
+// The words that the claims on arithmetic and ranges use. They read a cell only as a caller can.
 // The code that they judge uses the `is_` checks too, so those rest on the claims in cells.stet.
 
 part of cells
@@ -81,4 +81,8 @@ spec fn is_sum_of(range: [Cell], answer: Cell) -> Bool {
   } else {
     is_double_answer(answer, sum_of_numbers(range, 0.0) + F64(integers))
   }
+}
+
+spec fn values_in(range: [Cell]) -> Int {
+  range.count(cell => cell.is_number() or cell.is_integer())
 }

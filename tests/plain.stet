@@ -65,6 +65,14 @@ pub fn plain_sum(values: [Value]) -> Value {
   if total.is_nan() { :error(:bad_number) } else { :number(total) }
 }
 
+pub fn plain_count(values: [Value]) -> Value {
+  :integer(values.filter(value => value is :number(_) | :integer(_)).size)
+}
+
+pub fn plain_counta(values: [Value]) -> Value {
+  :integer(values.filter(value => value is not :blank).size)
+}
+
 // Values of every kind, at the edges where a rule changes.
 pub fn edge_values() -> List<Value> {
   numbers = [0.0, -0.0, 0.1, -3.0, 5e-324, 1e308, F64.infinity(), -F64.infinity(), F64.nan()]
