@@ -86,3 +86,38 @@ spec fn is_sum_of(range: [Cell], answer: Cell) -> Bool {
 spec fn values_in(range: [Cell]) -> Int {
   range.count(cell => cell.is_number() or cell.is_integer())
 }
+
+// The size of a value, by which MIN and MAX compare it. Any other cell has none.
+spec fn Cell.size(self) -> F64? {
+  if @as_integer() is some(n) { F64(n) } else { @as_number() }
+}
+
+spec fn has_a_nan(range: [Cell]) -> Bool {
+  any cell in range { cell.as_number() is some(x) and x.is_nan() }
+}
+
+// Both cells are values, and the first lies further toward that end.
+spec fn beats(cell: Cell, other: Cell, end: End) -> Bool {
+  cell.size() is some(x) and other.size() is some(y) and if end is :low { x < y } else { x > y }
+}
+
+// The cell at `at` is a value that beats every value before it, and that no cell beats.
+spec fn wins_at(range: [Cell], end: End, at: Int) -> Bool {
+  0 <= at < range.size
+    and range[at].size() is not none
+    and (every i in 0..at { range[i].size() is none or beats(range[at], range[i], end) })
+    and (every i in 0..range.size { not beats(range[i], range[at], end) })
+}
+
+// The rules of MIN and MAX, which leave each range only one answer.
+spec fn is_end_of(range: [Cell], end: End, answer: Cell) -> Bool {
+  if first_error_in(range) is some(first) {
+    answer == first
+  } else if has_a_nan(range) {
+    answer.as_error() == :bad_number
+  } else if values_in(range) == 0 {
+    answer.as_integer() == 0
+  } else {
+    any at in 0..range.size { wins_at(range, end, at) and answer == range[at] }
+  }
+}

@@ -22,4 +22,50 @@ pub simd fn counta(range: [Cell]) -> Cell {
   integer_cell(range.count(cell => not cell.is_blank()))
 }
 
+// The cell with the smallest value, as MIN gives. The first wins a tie, and with no values it's the
+// integer 0. The range's first error comes before all that, and then a NaN gives #NUM!.
+pub fn minimum(range: [Cell]) -> Cell {
+  claim is_end_of(range, :low, result)
+  claim is_fit_to_show(result)
+  claim never allocates
+  claim terminates
+
+  end_of(range, :low)
+}
+
+// The cell with the largest value, as MAX gives. Its other rules are those of `minimum`.
+pub fn maximum(range: [Cell]) -> Cell {
+  claim is_end_of(range, :high, result)
+  claim is_fit_to_show(result)
+  claim never allocates
+  claim terminates
+
+  end_of(range, :high)
+}
+
+type End = low | high
+
+inline fn end_of(range: [Cell], end: End) -> Cell {
+  claim is_end_of(range, end, result)
+
+  // No comparison with a NaN holds, so the first value takes the lead.
+  var leader = integer_cell(0), lead = F64.nan()
+  for at, cell in range {
+    if cell.is_error() { return cell }
+
+    // `&` leaves one branch, which is seldom taken. One on the kind would often be mispredicted.
+    size = cell.to_double()
+    keeps_lead = if end is :low { lead <= size } else { lead >= size }
+    if cell.is_value() & (not keeps_lead) {
+      if size.is_nan() {
+        return range[at..].first_where(later => later.is_error()) else Cell.from_error(:bad_number)
+      }
+
+      (leader, lead) = (cell, size)
+    }
+  }
+
+  leader
+}
+
 inline fn Cell.is_value(self) -> Bool { @is_number() | @is_integer() }

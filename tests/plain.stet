@@ -73,6 +73,27 @@ pub fn plain_counta(values: [Value]) -> Value {
   :integer(values.filter(value => value is not :blank).size)
 }
 
+pub fn plain_minimum(values: [Value]) -> Value { plain_first_by(values, size => size) }
+pub fn plain_maximum(values: [Value]) -> Value { plain_first_by(values, size => -size) }
+
+// The rules of MIN and MAX, by a stable sort.
+fn plain_first_by(values: [Value], key: fn(F64) -> F64) -> Value {
+  if values.first_where(value => value is :error(_)) is some(error) { return error }
+  if values.any(value => value is :number(x) and x.is_nan()) { return :error(:bad_number) }
+
+  var sized = values.filter_map(value => (value, key(try plain_size(value))))
+  sized.sort_with((a, b) => a.1 < b.1)
+  sized.first()?.0 else :integer(0)
+}
+
+pub fn plain_size(value: Value) -> F64? {
+  match value {
+    :number(x) => x
+    :integer(n) => F64(n)
+    :blank | :boolean(_) | :string(_) | :error(_) => none
+  }
+}
+
 // Values of every kind, at the edges where a rule changes.
 pub fn edge_values() -> List<Value> {
   numbers = [0.0, -0.0, 0.1, -3.0, 5e-324, 1e308, F64.infinity(), -F64.infinity(), F64.nan()]
