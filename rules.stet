@@ -121,3 +121,25 @@ spec fn is_end_of(range: [Cell], end: End, answer: Cell) -> Bool {
     any at in 0..range.size { wins_at(range, end, at) and answer == range[at] }
   }
 }
+
+spec fn has_an_infinity(range: [Cell]) -> Bool {
+  any cell in range { cell.as_number() is some(x) and x.abs() == F64.infinity() }
+}
+
+// The rules of AVERAGE. It takes the sum, MIN and MAX from their functions, which have claims.
+spec fn is_average_of(range: [Cell], answer: Cell) -> Bool {
+  if first_error_in(range) is some(first) { return answer == first }
+  if has_a_nan(range) { return answer.as_error() == :bad_number }
+  if values_in(range) == 0 { return answer.as_error() == :division_by_zero }
+
+  total = sum(range).size() else return answer.as_error() == :bad_number
+  if not total.is_finite() and not has_an_infinity(range) {
+    return answer.as_error() == :bad_number
+  }
+
+  mean = total / F64(values_in(range))
+  minimum(range).size() is some(lowest)
+    and maximum(range).size() is some(highest)
+    and answer.as_number() is some(x)
+    and identical(x, if mean < lowest { lowest } else if mean > highest { highest } else { mean })
+}

@@ -43,6 +43,30 @@ pub fn maximum(range: [Cell]) -> Cell {
   end_of(range, :high)
 }
 
+// The range's sum divided by its count, as AVERAGE gives. So it's a number, or the sum's error, or
+// #DIV/0! if there are no values.
+//
+// A sum that's infinite though no value is gives #NUM!. A quotient that has rounded to below the
+// minimum or above the maximum gives that end.
+pub fn average(range: [Cell]) -> Cell {
+  claim is_average_of(range, result)
+  claim is_fit_to_show(result) and not result.is_integer()
+  claim never allocates
+  claim terminates
+
+  total = sum(range)
+  quotient = total.divide(count(range))
+  mean = quotient.as_number() else return quotient
+
+  lowest = minimum(range).to_double()
+  highest = maximum(range).to_double()
+  if not total.to_double().is_finite() and lowest.is_finite() and highest.is_finite() {
+    return Cell.from_error(:bad_number)
+  }
+
+  Cell.from_number(if mean < lowest { lowest } else if mean > highest { highest } else { mean })
+}
+
 type End = low | high
 
 inline fn end_of(range: [Cell], end: End) -> Cell {

@@ -86,7 +86,22 @@ fn plain_first_by(values: [Value], key: fn(F64) -> F64) -> Value {
   sized.first()?.0 else :integer(0)
 }
 
-pub fn plain_size(value: Value) -> F64? {
+pub fn plain_average(values: [Value]) -> Value {
+  lowest = plain_size(plain_minimum(values)) else return plain_minimum(values)
+  highest = plain_size(plain_maximum(values)) else return plain_maximum(values)
+
+  total = plain_sum(values)
+  if is_infinite(total) and not values.any(is_infinite) { return :error(:bad_number) }
+  match plain_answer(:divide, total, plain_count(values)) {
+    :number(x) if x < lowest => :number(lowest)
+    :number(x) if x > highest => :number(highest)
+    quotient => quotient
+  }
+}
+
+fn is_infinite(value: Value) -> Bool { value is :number(x) and x.abs() == F64.infinity() }
+
+fn plain_size(value: Value) -> F64? {
   match value {
     :number(x) => x
     :integer(n) => F64(n)

@@ -1,6 +1,10 @@
-import ../cells { Cell, ErrorCode, Value, count, counta, max_integer, maximum, minimum }
+import ../cells {
+  Cell, ErrorCode, Value, average, count, counta, max_integer, maximum, minimum, sum,
+}
 import ./helpers { blank, boolean, error, integer, number, string }
-import ./plain { edge_values, plain_count, plain_counta, plain_maximum, plain_minimum }
+import ./plain {
+  edge_values, plain_average, plain_count, plain_counta, plain_maximum, plain_minimum,
+}
 
 fn nan() -> Cell { number(F64.nan()) }
 
@@ -10,12 +14,14 @@ test "a range of several kinds is summarized by its values" {
   expect counta(range) == integer(5)
   expect minimum(range) == integer(-2)
   expect maximum(range) == integer(4)
+  expect average(range) == number(1.5)
 }
 
 test "a blank or a boolean isn't a zero" {
   range = [blank(), integer(-3), number(-7.5), boolean(false)]
   expect minimum(range) == number(-7.5)
   expect maximum(range) == integer(-3)
+  expect average(range) == number(-5.25)
   expect minimum([blank(), boolean(false), integer(3), blank()]) == integer(3)
 }
 
@@ -27,6 +33,7 @@ test "a range may have no values" {
   expect counta(range) == filled
   expect minimum(range) == integer(0)
   expect maximum(range) == integer(0)
+  expect average(range) == error(:division_by_zero)
 }
 
 test "COUNT skips errors and counts the NaN, and COUNTA counts both" {
@@ -40,6 +47,7 @@ test "the first error is the answer even after a NaN, which alone gives #NUM!" {
   (size, code) = each((5, ErrorCode.bad_reference), (3, ErrorCode.bad_number))
   expect minimum(range[..size]) == error(code)
   expect maximum(range[..size]) == error(code)
+  expect average(range[..size]) == error(code)
 }
 
 test "the first cell wins a tie, and keeps its kind" {
@@ -70,12 +78,59 @@ test "infinities are values" {
   expect maximum(range[1..]) == range[1]
 }
 
+test "an average is a number, even if it's whole" {
+  expect average([integer(1), number(1.0)]) == number(1.0)
+  expect average([integer(1), integer(3)]) == number(2.0)
+  expect average([number(-0.0)]) == number(0.0)
+}
+
+test "an average that rounds past an end is that end, as a number" {
+  sign = each(1.0, -1.0)
+  tenths = List.filled(3, number(0.1 * sign))
+  expect sum(tenths) == number(0.30000000000000004 * sign)
+  expect average(tenths) == number(0.1 * sign)
+
+  wide = List.filled(17, integer(999_999_999_999_999))
+  for size in 9..=17 {
+    expect average(wide[..size]) == number(999_999_999_999_999.0)
+  }
+}
+
+test "an average is infinite only if a value is" {
+  sign = each(1.0, -1.0)
+  huge = number(1e308 * sign)
+  infinity = number(F64.infinity() * sign)
+  expect average([huge, huge]) == error(:bad_number)
+  expect average([infinity, integer(1)]) == infinity
+  expect average([huge, huge, infinity]) == infinity
+  expect average([infinity, infinity.negate()]) == error(:bad_number)
+  expect average([infinity.negate(), huge, huge]) == infinity.negate()
+  expect average([huge, huge, infinity.negate()]) == error(:bad_number)
+}
+
+fn totals_of(range: [Cell]) -> [Cell; 6] {
+  [sum(range), count(range), counta(range), minimum(range), maximum(range), average(range)]
+}
+
+test "blanks never change the sum or a summary" (values: List<Value>, gaps: List<u8>) {
+  keeps_errors = each(true, false)
+  filled = values
+    .filter(value => value is not :blank and (keeps_errors or value is not :error(_)))
+    .map(value => Cell.pack(value))
+
+  var range = copy filled
+  for gap in gaps { range.insert(Int(gap) % (range.size + 1), blank()) }
+  expect totals_of(range) == totals_of(filled)
+  expect not totals_of(range).has(blank())
+}
+
 fn expect_plain_summaries(values: [Value]) {
   range = values.map(value => Cell.pack(value))
   expect count(range) == Cell.pack(plain_count(values))
   expect counta(range) == Cell.pack(plain_counta(values))
   expect minimum(range) == Cell.pack(plain_minimum(values))
   expect maximum(range) == Cell.pack(plain_maximum(values))
+  expect average(range) == Cell.pack(plain_average(values))
 }
 
 test "any range gives the plain version's summaries, with its errors and without" (
