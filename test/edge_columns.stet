@@ -147,6 +147,31 @@ fn check_sums(size: Size, rows: [Int]) {
   }
 }
 
+fn check_summary(name: Str, values: [Value], answer: Cell, plain_value: Value) {
+  expected = Cell.pack(plain_value)
+  if answer != expected {
+    panic("{name} of {values.size} cells was {bits_of(answer)}, and not {bits_of(expected)}")
+  }
+}
+
+// Puts each edge value in every row of each column.
+fn check_summaries(size: Size) {
+  for column in columns_to_sum(size) {
+    for row in 0..size {
+      var values = copy column
+      for edge in edge_values() {
+        values[row] = edge
+        range = values.map(value => Cell.pack(value))
+        check_summary("COUNT", values, cells.count(range), plain.plain_count(values))
+        check_summary("COUNTA", values, cells.counta(range), plain.plain_counta(values))
+        check_summary("MIN", values, cells.minimum(range), plain.plain_minimum(values))
+        check_summary("MAX", values, cells.maximum(range), plain.plain_maximum(values))
+        check_summary("AVERAGE", values, cells.average(range), plain.plain_average(values))
+      }
+    }
+  }
+}
+
 // Integer cells that add up to `total`.
 fn integers_totaling(total: i128) -> List<Cell> {
   widest = Cell.from_integer(if total < 0 { -max_integer } else { max_integer })
@@ -186,4 +211,5 @@ fn main() {
   // A block has 4,096 cells, so these pairs are at the ends of one, and on both sides of a join.
   check_sums(4099, [0, 4091, 4094, 4095, 4096, 4097])
   check_wide_totals()
+  for size in 1..=5 * widest_vector { check_summaries(size) }
 }

@@ -1,7 +1,8 @@
 // Runs ten million cells through a built program, checks the answers, and prints the times.
 
 import random
-import ../cells { Cell, StringHandle }
+import ../cells { Cell, StringHandle, Value }
+import ../tests/plain
 
 const size = 10_000_000
 
@@ -10,17 +11,32 @@ fn check(is_right: Bool, what: Str) {
 }
 
 // The best of a few runs is taken, since the machine may be busy.
-fn time_sum(name: Str, range: [Cell], expected: Cell) {
+fn time(name: Str, expected: Cell, work: fn() -> Cell) {
   var best = 1h
   for _ in 0..5 {
     start = Clock.monotonic()
-    total = cells.sum(range)
+    total = work()
     best = min(best, Clock.monotonic() - start)
     check(total == expected, "{name} came to {total}, and not {expected}")
   }
 
   Console.print("{name}: {best}")
   check(best < 1s, "{name} took {best}")
+}
+
+fn time_sum(name: Str, range: [Cell], expected: Cell) {
+  time(name, expected, () => cells.sum(range))
+}
+
+type Answers { sum: Cell, count: Cell, counta: Cell, minimum: Cell, maximum: Cell, average: Cell }
+
+fn time_summaries(name: Str, range: [Cell], expected: Answers) {
+  time_sum("SUM of {name}", range, expected.sum)
+  time("COUNT of {name}", expected.count, () => cells.count(range))
+  time("COUNTA of {name}", expected.counta, () => cells.counta(range))
+  time("MIN of {name}", expected.minimum, () => cells.minimum(range))
+  time("MAX of {name}", expected.maximum, () => cells.maximum(range))
+  time("AVERAGE of {name}", expected.average, () => cells.average(range))
 }
 
 // The kinds come in random order, so that no branch on them could be predicted.
@@ -47,6 +63,40 @@ fn sum_mixed_cells() {
 
   range[size - 1] = Cell.from_error(:not_available)
   time_sum("mixed cells that end in an error", range, Cell.from_error(:not_available))
+}
+
+// A fifth of the cells are blank, and the kinds come in random order.
+fn summarize_mixed_cells() {
+  var rng = random.new(3)
+  values = List.filled_by(size, _ => match rng.below(10) {
+    0..=2 => Value.number((rng.float() - 0.5) * 1000.0)
+    3..=5 => Value.integer(rng.below(1001) - 400)
+    6 => Value.boolean(rng.below(2) == 0)
+    7 => Value.string(StringHandle(rng.below(1 << 32)))
+    else => Value.blank
+  })
+
+  time_summaries("mixed cells with gaps", values.map(value => Cell.pack(value)), Answers {
+    sum: Cell.pack(plain.plain_sum(values)),
+    count: Cell.pack(plain.plain_count(values)),
+    counta: Cell.pack(plain.plain_counta(values)),
+    minimum: Cell.pack(plain.plain_minimum(values)),
+    maximum: Cell.pack(plain.plain_maximum(values)),
+    average: Cell.pack(plain.plain_average(values)),
+  })
+}
+
+// Every value here is a new maximum.
+fn summarize_odd_positions() {
+  range = List.filled_by(size, i => if i % 2 == 0 { Cell.blank() } else { Cell.from_integer(i) })
+  time_summaries("odd positions", range, Answers {
+    sum: Cell.from_integer(25_000_000_000_000),
+    count: Cell.from_integer(5_000_000),
+    counta: Cell.from_integer(5_000_000),
+    minimum: Cell.from_integer(1),
+    maximum: Cell.from_integer(9_999_999),
+    average: Cell.from_number(5_000_000.0),
+  })
 }
 
 fn sum_widest_integers() {
@@ -80,6 +130,8 @@ fn fold_nans() {
 
 fn main() {
   sum_mixed_cells()
+  summarize_mixed_cells()
+  summarize_odd_positions()
   sum_widest_integers()
   calculate_column()
   fold_nans()
