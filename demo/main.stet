@@ -1,4 +1,5 @@
-// A small order sheet. It keeps a string table of its own, and works out each row and the total.
+// A small order sheet. It keeps a string table of its own, and works out each row, the total
+// and a summary of the quantities.
 
 import ../cells { Cell, StringHandle }
 
@@ -28,6 +29,12 @@ fn print_sheet(rows: [Row], strings: Strings) {
   Console.print("   Total{strings.show(total).pad_start(24)}\n")
 }
 
+fn print_summaries(range: [Cell]) {
+  Console.print("COUNT {cells.count(range)}, COUNTA {cells.counta(range)}")
+  Console.print("MIN {cells.minimum(range)}, MAX {cells.maximum(range)}")
+  Console.print("AVERAGE {cells.average(range)}\n")
+}
+
 fn main() {
   var strings = Strings {}
   var rows: List<Row> = [
@@ -41,13 +48,18 @@ fn main() {
       quantity: strings.add("a few"),
       price: Cell.from_number(3.5),
     },
+    Row { item: strings.add("Nails"), quantity: Cell.blank(), price: Cell.from_number(0.05) },
   ]
 
-  // A string can't be multiplied, and that error reaches the total.
+  // A string can't be multiplied, and that error reaches the total. A blank counts as 0.
   print_sheet(rows, strings)
+
+  // The summaries look only at the values, though COUNTA counts the string too.
+  print_summaries(rows.map(row => row.quantity))
 
   rows[1].quantity = Cell.from_integer(3)
   print_sheet(rows, strings)
+  print_summaries(rows.map(row => row.quantity))
 
   // An integer that's too wide is refused, so the cell keeps what it had.
   rows[0].quantity = Cell.from_integer(1 << 60) catch problem {
