@@ -17,7 +17,7 @@
 
 pub module
 
-part rules, arithmetic, sum, sum_block, summaries, proofs/doubles, proofs/sum
+part rules, arithmetic, sum, sum_block, summaries, proofs/doubles, proofs/sum, proofs/summaries
 
 must not panic
 

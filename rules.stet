@@ -96,6 +96,17 @@ spec fn has_a_nan(range: [Cell]) -> Bool {
   any cell in range { cell.as_number() is some(x) and x.is_nan() }
 }
 
+// The range has values, and no error or NaN.
+spec fn can_be_compared(range: [Cell]) -> Bool {
+  values_in(range) > 0 and first_error_in(range) is none and not has_a_nan(range)
+}
+
+spec fn lie_between(range: [Cell], low: F64, high: F64) -> Bool {
+  every cell in range {
+    if cell.size() is some(x) { low <= x <= high }
+  }
+}
+
 // Both cells are values, and the first lies further toward that end.
 spec fn beats(cell: Cell, other: Cell, end: End) -> Bool {
   cell.size() is some(x) and other.size() is some(y) and if end is :low { x < y } else { x > y }

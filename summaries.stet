@@ -26,6 +26,12 @@ pub simd fn counta(range: [Cell]) -> Cell {
 // integer 0. The range's first error comes before all that, and then a NaN gives #NUM!.
 pub fn minimum(range: [Cell]) -> Cell {
   claim is_end_of(range, :low, result)
+  claim if can_be_compared(range) {
+    range.has(result)
+      and result.size() is some(lowest)
+      and lie_between(range, lowest, F64.infinity())
+  }
+
   claim is_fit_to_show(result)
   claim never allocates
   claim terminates
@@ -36,6 +42,12 @@ pub fn minimum(range: [Cell]) -> Cell {
 // The cell with the largest value, as MAX gives. Its other rules are those of `minimum`.
 pub fn maximum(range: [Cell]) -> Cell {
   claim is_end_of(range, :high, result)
+  claim if can_be_compared(range) {
+    range.has(result)
+      and result.size() is some(highest)
+      and lie_between(range, -F64.infinity(), highest)
+  }
+
   claim is_fit_to_show(result)
   claim never allocates
   claim terminates
@@ -50,16 +62,27 @@ pub fn maximum(range: [Cell]) -> Cell {
 // minimum or above the maximum gives that end.
 pub fn average(range: [Cell]) -> Cell {
   claim is_average_of(range, result)
+  claim if result.as_number() is some(x) {
+    minimum(range).size() is some(low) and maximum(range).size() is some(high) and low <= x <= high
+  }
+
   claim is_fit_to_show(result) and not result.is_integer()
   claim never allocates
   claim terminates
 
   total = sum(range)
+  proof what_the_sum_is(range, total)
+  proof dividing_by_a_count(total, count(range))
   quotient = total.divide(count(range))
   mean = quotient.as_number() else return quotient
 
+  prove can_be_compared(range)
+  proof ends_show_an_infinity(range, minimum(range), maximum(range))
   lowest = minimum(range).to_double()
   highest = maximum(range).to_double()
+  prove total.size() is some(x)
+    and identical(x, total.to_double())
+    and identical(mean, x / F64(values_in(range)))
   if not total.to_double().is_finite() and lowest.is_finite() and highest.is_finite() {
     return Cell.from_error(:bad_number)
   }
@@ -75,6 +98,10 @@ inline fn end_of(range: [Cell], end: End) -> Cell {
   // No comparison with a NaN holds, so the first value takes the lead.
   var leader = integer_cell(0), lead = F64.nan()
   for at, cell in range {
+    invariant has_no_error(range, at) and not has_a_nan(range[..at])
+    invariant leader == (leader_of(range[..at], end) else integer_cell(0))
+    invariant identical(lead, leader_of(range[..at], end)?.size() else F64.nan())
+
     if cell.is_error() { return cell }
 
     // `&` leaves one branch, which is seldom taken. One on the kind would often be mispredicted.
@@ -89,6 +116,7 @@ inline fn end_of(range: [Cell], end: End) -> Cell {
     }
   }
 
+  proof leader_wins(range, end)
   leader
 }
 

@@ -1,0 +1,86 @@
+// Why MIN and MAX find the winner, and why a NaN in a range reaches its average.
+
+part of cells
+
+// The value that's in the lead once the whole range has been passed.
+spec fn leader_of(range: [Cell], end: End) -> Cell? {
+  claim (result is none) == (values_in(range) == 0)
+  claim if result is some(leader) { leader.size() is not none }
+
+  last = try range.last()
+  before = leader_of(range[..range.size - 1], end)
+  if last.size() is none { return before }
+  if before is some(leader) and not beats(last, leader, end) { leader } else { last }
+}
+
+spec fn place_of_leader(range: [Cell], end: End) -> Int {
+  last = range.last() else return 0
+  before = range[..range.size - 1]
+  if last.size() is none
+      or (leader_of(before, end) is some(leader) and not beats(last, leader, end)) {
+    place_of_leader(before, end)
+  } else {
+    range.size - 1
+  }
+}
+
+proof fn leader_wins(range: [Cell], end: End) {
+  require not has_a_nan(range)
+  claim if leader_of(range, end) is some(leader) {
+    wins_at(range, end, place_of_leader(range, end))
+      and leader == range[place_of_leader(range, end)]
+  }
+
+  if range.size > 0 { leader_wins(range[..range.size - 1], end) }
+}
+
+proof fn nan_reaches_the_total(range: [Cell]) {
+  claim if has_a_nan(range) { sum_of_numbers(range, 0.0).is_nan() }
+
+  if range.size > 0 { nan_reaches_the_total(range[..range.size - 1]) }
+}
+
+proof fn what_the_sum_is(range: [Cell], total: Cell) {
+  require total == sum(range)
+  claim if first_error_in(range) is some(first) { total == first and total.is_error() }
+  claim if first_error_in(range) is none and (has_a_nan(range) or total.is_error()) {
+    total.as_error() == :bad_number
+  }
+
+  claim if values_in(range) == 0 and first_error_in(range) is none { total.is_integer() }
+
+  nan_reaches_the_total(range)
+  prove every integers: F64 { (F64.nan() + integers).is_nan() }
+}
+
+proof fn quotient_is_a_number(total: F64, size: Int) {
+  require 0 < size <= max_integer, not total.is_nan()
+  claim F64(size) >= 1.0
+  claim not (total / F64(size)).is_nan()
+}
+
+proof fn dividing_by_a_count(total: Cell, size: Cell) {
+  require is_fit_to_show(total), size.as_integer() is some(n) and n >= 0
+  claim if total.is_error() { total.divide(size) == total }
+  claim if total.size() is some(x) and size.as_integer() is some(n) {
+    if n == 0 {
+      total.divide(size).as_error() == :division_by_zero
+    } else {
+      total.divide(size).as_number() is some(mean)
+        and identical(mean, x / F64(n))
+        and not mean.is_nan()
+    }
+  }
+
+  if total.size() is some(x) and size.as_integer() is some(n) and n > 0 {
+    quotient_is_a_number(x, n)
+  }
+}
+
+proof fn ends_show_an_infinity(range: [Cell], low: Cell, high: Cell) {
+  require range.has(low), range.has(high), low.size() is not none, high.size() is not none
+  require lie_between(range, low.to_double(), F64.infinity())
+  require lie_between(range, -F64.infinity(), high.to_double())
+  claim low.to_double() <= high.to_double()
+  claim has_an_infinity(range) == not (low.to_double().is_finite() and high.to_double().is_finite())
+}
