@@ -130,6 +130,18 @@ pub inline fn Cell.negate(self) -> Cell {
   number_or_error(self, self, -F64.from_bits(operand.bits))
 }
 
+// In arithmetic, a blank gives exactly what the integer 0 gives in its place.
+pub proof fn blank_counts_as_zero(other: Cell, blank: Cell, zero: Cell) {
+  require blank.is_blank(), zero.as_integer() == 0
+  claim blank.add(other) == zero.add(other) and other.add(blank) == other.add(zero)
+  claim blank.subtract(other) == zero.subtract(other)
+  claim other.subtract(blank) == other.subtract(zero)
+  claim blank.multiply(other) == zero.multiply(other)
+  claim other.multiply(blank) == other.multiply(zero)
+  claim blank.divide(other) == zero.divide(other) and other.divide(blank) == other.divide(zero)
+  claim blank.negate() == zero.negate()
+}
+
 // Given two whole cells, `on_integers` returns the bits of the exact answer's cell if it fits, and
 // otherwise any bits below first_integer_bits. A sum or a difference that's too wide either falls
 // below that, or wraps past zero and lands far below it.

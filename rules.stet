@@ -154,3 +154,5 @@ spec fn is_average_of(range: [Cell], answer: Cell) -> Bool {
     and answer.as_number() is some(x)
     and identical(x, if mean < lowest { lowest } else if mean > highest { highest } else { mean })
 }
+
+spec fn without_blanks(range: [Cell]) -> [Cell] { range.filter(cell => not cell.is_blank()) }

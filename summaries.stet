@@ -90,10 +90,27 @@ pub fn average(range: [Cell]) -> Cell {
   Cell.from_number(if mean < lowest { lowest } else if mean > highest { highest } else { mean })
 }
 
+// Two ranges that differ only in their blanks have the same sum and summaries, to the last bit.
+pub proof fn blanks_change_no_summary(range: [Cell], other: [Cell]) {
+  require without_blanks(range) == without_blanks(other)
+  claim sum(range) == sum(other)
+  claim count(range) == count(other) and counta(range) == counta(other)
+  claim minimum(range) == minimum(other) and maximum(range) == maximum(other)
+  claim average(range) == average(other)
+
+  blanks_add_nothing(range)
+  blanks_add_nothing(other)
+  blanks_hide_nothing(range)
+  blanks_hide_nothing(other)
+  blanks_never_lead(range)
+  blanks_never_lead(other)
+}
+
 type End = low | high
 
 inline fn end_of(range: [Cell], end: End) -> Cell {
   claim is_end_of(range, end, result)
+  claim if can_be_compared(range) { result == leader_of(range, end) }
 
   // No comparison with a NaN holds, so the first value takes the lead.
   var leader = integer_cell(0), lead = F64.nan()

@@ -1,4 +1,4 @@
-// Why MIN and MAX find the winner, and why a NaN in a range reaches its average.
+// Why MIN and MAX find the winner, what AVERAGE knows of its parts, and why blanks change nothing.
 
 part of cells
 
@@ -83,4 +83,32 @@ proof fn ends_show_an_infinity(range: [Cell], low: Cell, high: Cell) {
   require lie_between(range, -F64.infinity(), high.to_double())
   claim low.to_double() <= high.to_double()
   claim has_an_infinity(range) == not (low.to_double().is_finite() and high.to_double().is_finite())
+}
+
+proof fn blanks_add_nothing(range: [Cell]) {
+  spec filled = without_blanks(range)
+  claim sum_of_integers(filled) == sum_of_integers(range)
+  claim identical(sum_of_numbers(filled, 0.0), sum_of_numbers(range, 0.0))
+  claim values_in(filled) == values_in(range)
+  claim filled.size == range.count(cell => not cell.is_blank())
+
+  if range.size > 0 { blanks_add_nothing(range[..range.size - 1]) }
+}
+
+proof fn blanks_hide_nothing(range: [Cell]) {
+  spec filled = without_blanks(range)
+  claim first_error_in(filled) == first_error_in(range)
+  claim has_a_number(filled) == has_a_number(range)
+  claim has_a_nan(filled) == has_a_nan(range)
+  claim has_an_infinity(filled) == has_an_infinity(range)
+
+  if range.size > 0 { blanks_hide_nothing(range[..range.size - 1]) }
+}
+
+proof fn blanks_never_lead(range: [Cell]) {
+  claim every end: End {
+    leader_of(without_blanks(range), end) == leader_of(range, end)
+  }
+
+  if range.size > 0 { blanks_never_lead(range[..range.size - 1]) }
 }
