@@ -222,9 +222,11 @@ inline fn Cell.biased_bits(self) -> u64 {
   @bits & ~bits_if(@is_whole(), exponent_flip)
 }
 
-// A whole cell is an integer, or a blank, which stands for 0. With `>=` this takes AVX2 more
-// instructions, and with `is_below` scalar code branches on the kind.
-inline fn Cell.is_whole(self) -> Bool { @bits > blank_bits - 1 }
+// A whole cell is an integer, or a blank, which stands for 0.
+//
+// The spelling matters. With `>` or `>=`, some columns of three or more operations fell back to
+// scalar code and took three times as long. With `is_below`, scalar code branched on the kind.
+inline fn Cell.is_whole(self) -> Bool { ~@bits < ~(blank_bits - 1) }
 
 spec fn Cell.as_whole(self) -> Integer? {
   if @is_blank() { 0 } else { @as_integer() }
