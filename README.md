@@ -1,6 +1,6 @@
 # cells
 A spreadsheet cell in eight bytes, as a Stet package. A double is stored as its own bits, and
-integers, booleans, error codes and string handles live in the unused patterns of a NaN.
+integers, booleans, error codes, string handles and the blank live in the unused patterns of a NaN.
 
 Add it to a program with `stet add PATH_TO_THIS_FOLDER sheet/cells`, and then:
 
@@ -13,6 +13,9 @@ fn main() {
   amount = price.multiply(quantity)
   Console.print("{cells.sum([amount, quantity, Cell.from_string(0)])}")  // 14
 
+  column = [price, Cell.blank(), quantity]
+  Console.print("{cells.minimum(column)} {cells.average(column)}")  // 2.5 3.25
+
   broken = amount.divide(Cell.from_integer(0))
   match cells.sum([amount, broken]).unpack() {
     :error(code) => Console.print(code.label)  // #DIV/0!
@@ -21,8 +24,8 @@ fn main() {
 }
 ```
 
-demo/main.stet is a small order sheet with its own string table. Build and run it with
-`stet build demo/main.stet -o tmp/demo && tmp/demo`.
+demo/main.stet is a small order sheet with its own string table, a blank and the five summaries.
+Build and run it with `stet build demo/main.stet -o tmp/demo && tmp/demo`.
 
 ## Kinds
 | Kind | Holds | Make | Check | Unpack |
@@ -32,54 +35,84 @@ demo/main.stet is a small order sheet with its own string table. Build and run i
 | boolean | a Bool | `Cell.from_boolean` | `is_boolean` | `as_boolean` |
 | string | a `StringHandle`, a u32 position in your string table | `Cell.from_string` | `is_string` | `as_string` |
 | error | an `ErrorCode`: #NULL!, #DIV/0!, #VALUE!, #REF!, #NAME?, #NUM! or #N/A | `Cell.from_error` | `is_error` | `as_error` |
+| blank | nothing, and prints as empty text | `Cell.blank` | `is_blank` | `unpack` gives `:blank` |
 
-Each check is one comparison, after a mask for the last three. An `as_` method returns none for any
-other kind. `kind()` names the kind, `unpack()` gives a `Value` to match on, and `Cell.pack` undoes
-that. `bits` is the raw u64, whose layout is at the top of cells.stet.
+Each check is one comparison, after a mask for a boolean, a string or an error. An `as_` method returns
+none for any other kind. `kind()` names the kind, `unpack()` gives a `Value` to match on, and
+`Cell.pack` undoes that. `bits` is the raw u64, whose layout is at the top of cells.stet.
 
 Only `from_integer` fails in a way that you can catch. `Value.integer(n)` and `StringHandle(n)` panic
 in your code if `n` is out of range, so check outside input first, as with `cells.Integer.of(n)`.
 
 `==` compares kind and bits, so the NaN equals itself, 0.0 differs from -0.0, and the integer 1
-differs from the number 1.0.
+differs from the number 1.0. A blank equals only itself.
 
 ## Arithmetic
 For `add`, `subtract`, `multiply`, `divide` and `negate`, the first rule that applies gives the answer.
 1. An operand that's an error is passed along, the left one first.
 2. A string gives #VALUE!.
 3. Dividing by zero gives #DIV/0!.
-4. Integers give the exact integer if it fits, except in `divide`. A boolean counts as 0 or 1.
+4. Integers give the exact integer if it fits, except in `divide`. A boolean counts as 0 or 1, and
+   a blank as 0.
 5. Anything else gives the nearest double, which may be infinite, or #NUM! in place of a NaN.
 
-`cells.sum(range)` skips booleans and strings, as SUM does, and returns the range's first error if it
-has one. Integers are added exactly, and if there are no numbers and the total fits, it's an integer.
-Otherwise the numbers are added from first to last and then the integers' total, each step rounding
-as doubles do. A NaN total gives #NUM!.
+`cells.sum(range)` skips blanks, booleans and strings, as SUM does, and returns the range's first error
+if it has one. Integers are added exactly, and if there are no numbers and the total fits, it's an
+integer. Otherwise the numbers are added from first to last and then the integers' total, each step
+rounding as doubles do. A NaN total gives #NUM!.
+
+## Summaries
+Each takes a range and gives a cell. Here a *value* is a number or an integer.
+
+| Summary | Call | Gives | With no values |
+|-|-|-|-|
+| COUNT | `cells.count` | how many values there are, the NaN included, as an integer | 0 |
+| COUNTA | `cells.counta` | how many cells aren't blank, errors included, as an integer | the same count |
+| MIN | `cells.minimum` | the cell with the smallest value | 0 |
+| MAX | `cells.maximum` | the cell with the largest value | 0 |
+| AVERAGE | `cells.average` | the sum divided by COUNT, as a number | #DIV/0! |
+
+- The two counts never give an error. The other three give the range's first error if it has one, and
+  failing that, #NUM! if it has a NaN.
+- MIN and MAX give the winning cell itself, with its own kind. The first wins a tie: the integer 1 ties
+  with 1.0, and all zeros tie.
+- AVERAGE gives #NUM! if the sum does, or if the sum is infinite though no value is. If rounding puts
+  the quotient below MIN or above MAX, it gives that end, so three cells of 0.1 average to 0.1.
 
 ## Speed
 bench/sheet.stet makes 30 columns of a million rows, and then recalculates 30 formula columns from
-them 20 times. To time it: `stet build bench/sheet.stet -o tmp/sheet && tmp/sheet`. These times are
-from one core of a shared Xeon server, where they vary by a fifth or more between runs.
+them 20 times. To time it: `stet build bench/sheet.stet -o tmp/sheet && tmp/sheet`, and for the last
+column, `tmp/sheet 1000000 20 30`. These times are the best of five on one core of a shared Xeon
+server, where they vary by a fifth or more between runs.
 
-| Part | Before tuning | Now |
-|-|-|-|
-| Making the sheet | 0.26 s | 0.26 s |
-| Filling the formula columns | 2.9 s | 1.6 s |
-| Summing all 60 columns whole | 0.88 s | 0.68 s |
-| Summing them as subtotals of 2 to 100 rows | 1.8 s | 1.1 s |
-| Reading every cell back | 4.0 s | 4.2 s, with the same code |
-| In all | 9.9 s | 7.9 s |
+| Part | Before there were blanks | Now | Now, with 30% of the inputs blank |
+|-|-|-|-|
+| Making the sheet | 0.22 s | 0.22 s | 0.34 s |
+| Filling the formula columns | 1.5 s | 1.3 s | 1.5 s |
+| Summing all 60 columns whole | 0.59 s | 0.56 s | 0.60 s |
+| Summing them as subtotals of 2 to 100 rows | 0.96 s | 0.88 s | 1.1 s |
+| Reading every cell back | 3.7 s | 3.5 s | 5.6 s |
+| In all | 7.0 s | 6.5 s | 9.1 s |
 
-Its memory peaks at 471 MiB, of which the cells themselves are 458 MiB. Summing and arithmetic
-allocate nothing, and start no threads.
+Its memory peaks at 471 MiB, of which the cells themselves are 458 MiB. Arithmetic, the sum and the
+summaries allocate nothing, and start no threads.
+
+test/ten_million.stet times these on ten million cells of mixed kinds in random order, of which a fifth
+are blank: `stet build test/ten_million.stet -o tmp/ten_million && tmp/ten_million`.
+
+| SUM | COUNT | COUNTA | MIN | MAX | AVERAGE |
+|-|-|-|-|-|-|
+| 8 ms | 11 ms | 8 ms | 22 ms | 22 ms | 65 ms |
 
 - **Fill one column at a time.** A loop such as `out[row] = a[row].add(b[row])` becomes vector code,
-  and takes about 2 ns a cell whatever the kinds are. Filling all 30 columns of each row in turn took
-  about 20 ns a cell, which is up to 30% slower than before the tuning.
+  and takes about 2 ns a cell whatever the kinds are, blanks included. Filling all 30 columns of each
+  row in turn took about 20 ns a cell.
 - **On x86-64, that loop needs AVX2.** Without it the loop goes a cell at a time, and takes about
   three times as long.
 - **Use `sum` for a total.** It takes about 1 ns a cell. A chain of `total = total.add(cell)` can't
-  use vectors, and takes 3 to 10 ns a cell, where it took 2 to 4 ns before the tuning.
+  use vectors, and takes 3 to 10 ns a cell.
+- **In a sum, a blank costs what the integer 0 does.** That only shows in short subtotals of numbers,
+  where either one takes the time from about 0.6 to 0.9 ns a cell.
 - **Reading is slowest where the kinds are in random order,** at about 8 ns a cell against 1 ns,
   because the processor can't predict the caller's branch on the kind.
 
@@ -91,19 +124,28 @@ allocate nothing, and start no threads.
 - `from_integer` refuses exactly the integers outside the range.
 - The five operations follow all five rules under Arithmetic, whatever cells they're given. So adding,
   subtracting or multiplying integers gives the exact integer whenever it fits, and otherwise a number.
-- No operation gives the NaN, a boolean or a string.
+- In each of them, a blank gives exactly what the integer 0 gives in its place.
 - `sum` gives the answer that Arithmetic describes, to the last bit, for a range of any size. So it
   gives the first error, counts each cell exactly once, and never wraps the integers' total.
-- A sum is never the NaN, negative zero, a boolean or a string.
-- Nothing in the package panics. Arithmetic and `sum` allocate nothing, and `sum` always finishes.
+- The five summaries give the answers that Summaries describes, to the last bit, for any range.
+- Where a range has values, and no error or NaN, MIN and MAX are cells of that range, no value lies
+  outside them, and an AVERAGE that isn't an error lies between them, ends included.
+- Two ranges that differ only in their blanks have the same sum and summaries, to the last bit.
+- No operation, sum or summary gives the NaN, a blank, a boolean or a string, and a sum is never
+  negative zero.
+- Nothing in the package panics. Arithmetic, `sum` and the summaries allocate nothing, and `sum` and
+  the summaries always finish.
 
-The claims are at the top of each function, in words that rules.stet defines. The lemmas are in proofs/.
+The claims are at the top of each function, in words that rules.stet defines. Those that compare two
+calls are the two `pub proof fn`s. The lemmas are in proofs/.
 
 ### Where the proofs stop
 - "The nearest double" is proved to be what one operation on doubles, or one conversion to a double,
   gives from the exact operands. That such a step rounds to the nearest is the language's promise.
   Tests compare wide products with 128-bit arithmetic, and check totals of up to 69 bits that lie at
   or beside the midpoint of two doubles.
+- MIN and MAX are proved to compare an integer as the double that it converts to. That this is exact
+  for every integer in a cell is the language's promise too.
 - That nothing is allocated is checked in this package's own native code, and not for JavaScript. To
   have it checked in your program, put `claim never allocates` on the function that calls it.
 - The proofs are about the source. The vector code that the compiler makes from it is only tested.
@@ -113,7 +155,8 @@ The claims are at the top of each function, in words that rules.stet defines. Th
   test/edge_columns.stet puts infinities, NaNs, both zeros, every other kind and integers near the
   range's ends in every lane. On x86-64 it's run again as a processor without AVX2 would run it.
   Only the machine that the tests are on is covered, so run them on any other kind that you use.
-- That the benchmark's full sheet gets the answers that it got before the tuning.
-- That a cell takes eight bytes, and how it prints, including each error's label.
+- That the benchmark's full sheet gets the answers that it got before the tuning, and before blanks.
+- That a cell takes eight bytes, that each kind keeps its bits, and how it prints, including each error's label.
 - That a caller's loop down a column becomes vector code for AVX2, in each of the five operations.
-- That ten million cells are summed in under a second. No test checks the other times under Speed.
+- That the sum and each summary of ten million cells take under a second. No test checks the other
+  times under Speed.
