@@ -1,7 +1,11 @@
 # Notes
 
 ## Open questions
-None.
+- Is it right that a stray NaN loses its bits when it's loaded? The ticket "Load saved cells again" says
+  that a loaded cell has the bits that it was given, but SPEC.md and rule 3 allow only one NaN. They
+  clash on just the NaN patterns that no cell has, such as 7ff8000000000001, fff8000000000000 (x86's own
+  NaN) and fff3000000000007 (an error code that doesn't exist). Rule 3 is kept, so those load as the
+  reserved NaN, 7ff8000000000000. Saving never writes them.
 
 ## Rules that must always hold
 1. A cell takes eight bytes, and an ordinary double is stored as its own bits. A cell that can be made
@@ -23,6 +27,12 @@ None.
 10. Where a range has values (numbers or integers), and no error or NaN, MIN and MAX are cells of that
     range, no value lies outside them, and an AVERAGE that isn't an error lies between them, ends
     included.
+11. Any cell or range that I save loads again exactly as it was, with the same kinds and values in the
+    same order. The bytes are each cell's eight, lowest first on every machine, with no header.
+12. No bytes make loading crash. Any 64 bits load as a cell, which has those bits unless rule 3 folds
+    them. A cell that's cut off part way is never dropped or padded: the whole load is refused, by a
+    failure that gives the number of bytes.
+13. Saving ten million mixed cells takes a fraction of a second, and so does loading them.
 
 ## Other rules
 - The sum of a range with no values and no errors is the integer 0.
