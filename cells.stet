@@ -17,7 +17,15 @@
 
 pub module
 
-part rules, arithmetic, sum, sum_block, summaries, proofs/doubles, proofs/sum, proofs/summaries
+part rules
+part arithmetic
+part sum
+part sum_block
+part summaries
+part saving
+part proofs/doubles
+part proofs/sum
+part proofs/summaries
 
 must not panic
 

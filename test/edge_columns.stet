@@ -5,7 +5,7 @@
 
 import random
 import ../cells { Cell, Integer, Value, max_integer }
-import ../tests/plain { Operator, edge_values, plain_answer, plain_sum }
+import ../tests/plain { Operator, edge_bits, edge_values, plain_answer, plain_sum }
 
 // No vector holds more cells than this.
 const widest_vector = 8
@@ -93,17 +93,8 @@ fn fill_from_doubles(edit out: [Cell], patterns: [u64]) {
 
 // Reads a column of raw doubles, as from a file, where a NaN may have any other kind's pattern.
 fn check_doubles() {
-  var patterns = List<u64>()
-  for top in [0, 0x3ff0, 0x7fef] + List.filled_by(16, tag => 0x7ff0 + tag) {
-    for sign in [u64(0), u64(1) << 63] {
-      for low in [0, 1, 6, 0xffff_ffff, 0xffff_ffff_ffff] {
-        patterns.push(sign | (u64(top) << 48) | u64(low))
-      }
-    }
-  }
-
   for shift in 0..widest_vector {
-    column = List.filled(shift, u64(0)) + copy patterns + List.filled(widest_vector, u64(0))
+    column = List.filled(shift, u64(0)) + edge_bits() + List.filled(widest_vector, u64(0))
     var out = List.filled(column.size, Cell.from_string(0))
     fill_from_doubles(edit out, column)
     for row, bits in column {

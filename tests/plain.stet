@@ -1,7 +1,7 @@
 // Slow, plain versions of the package's rules, and the values to compare them on. The tests and the
 // scripts in test/ both use them.
 
-import ../cells { ErrorCode, Integer, Value }
+import ../cells { ErrorCode, Integer, StringHandle, Value }
 
 pub type Operator = add | subtract | multiply | divide
 
@@ -107,6 +107,37 @@ fn plain_size(value: Value) -> F64? {
     :integer(n) => F64(n)
     :blank | :boolean(_) | :string(_) | :error(_) => none
   }
+}
+
+// What 64 bits load as, by taking them apart as an engine would have to.
+pub fn plain_from_bits(bits: u64) -> Value {
+  low = Int(bits & 0xffff_ffff_ffff)
+  integer = i128(bits) - 0xfffc_0000_0000_0000
+  match bits >> 48 {
+    0xfff1 if low <= 1 => :boolean(low == 1)
+    0xfff2 if low < 1 << 32 => :string(StringHandle(low))
+    0xfff3 if low < ErrorCode.all.size => :error(ErrorCode.all[low])
+    0xfff4 if low == 0 => :blank
+    else => if integer.abs() < 1 << 50 {
+      :integer(Int(integer))
+    } else {
+      :number(F64.from_bits(bits))
+    }
+  }
+}
+
+// Bits at and beside both ends of each kind's patterns, with either sign.
+pub fn edge_bits() -> List<u64> {
+  var patterns = List<u64>()
+  for top in [0, 0x3ff0, 0x7fef] + List.filled_by(16, tag => 0x7ff0 + tag) {
+    for sign in [u64(0), u64(1) << 63] {
+      for low in [0, 1, 2, 6, 7, 0xffff_ffff, 0x1_0000_0000, 0xffff_ffff_ffff] {
+        patterns.push(sign | (u64(top) << 48) | u64(low))
+      }
+    }
+  }
+
+  patterns
 }
 
 // Values of every kind, at the edges where a rule changes.

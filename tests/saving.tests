@@ -1,0 +1,64 @@
+import ../cells { Cell, Value }
+import ./helpers { blank, boolean, error, integer, number }
+import ./plain { edge_bits, plain_from_bits }
+
+test "a double's bits load as that number" {
+  (bits, value) = each(
+    (u64(0x4004_0000_0000_0000), 2.5),
+    (u64(0x8000_0000_0000_0000), -0.0),
+    (u64(0xfff0_0000_0000_0000), -F64.infinity()),
+    (u64(0x7ff8_0000_0000_0000), F64.nan()),
+    (u64(1), 5e-324),
+    (u64(0), 0.0),
+  )
+
+  cell = Cell.from_bits(bits)
+  expect cell == number(value) and cell.bits == bits
+  expect not cell.is_blank()
+}
+
+test "another kind's bits load as that cell" {
+  (bits, cell) = each(
+    (u64(0xfffc_0000_0000_0004), integer(4)),
+    (u64(0xfffb_ffff_ffff_fffe), integer(-2)),
+    (u64(0xffff_ffff_ffff_ffff), integer(1_125_899_906_842_623)),
+    (u64(0xfff8_0000_0000_0001), integer(-1_125_899_906_842_623)),
+    (u64(0xfff1_0000_0000_0001), boolean(true)),
+    (u64(0xfff2_0000_ffff_ffff), Cell.from_string(4_294_967_295)),
+    (u64(0xfff3_0000_0000_0006), error(:not_available)),
+    (u64(0xfff4_0000_0000_0000), blank()),
+  )
+
+  expect Cell.from_bits(bits) == cell and cell.bits == bits
+}
+
+test "bits that no cell has load as the reserved NaN" {
+  bits: u64 = each(
+    0x7ff0_0000_0000_0001,  // A signaling NaN.
+    0x7ff8_0000_0000_0001,  // A NaN with a payload.
+    0xfff8_0000_0000_0000,  // The NaN that x86 makes, which would be the integer -2^50.
+    0xfff1_0000_0000_0002,  // A third boolean.
+    0xfff2_0001_0000_0000,  // A handle of 33 bits.
+    0xfff3_0000_0000_0007,  // An eighth error code.
+    0xfff4_0000_0000_0001,  // A blank with something in it.
+    0xfff5_0000_0000_0000,  // A tag that no kind has.
+  )
+
+  cell = Cell.from_bits(bits)
+  expect cell.bits == 0x7ff8_0000_0000_0000
+  expect cell.kind() == :number and "{cell}" == "NaN"
+  expect cells.sum([integer(1), cell]) == error(:bad_number)
+}
+
+test "any cell loads again from its bits" (value: Value) {
+  cell = Cell.pack(value)
+  expect Cell.from_bits(cell.bits) == cell
+}
+
+test "edge bits load as the plain version's cell, and so do those that differ in one bit" {
+  for edge in edge_bits() {
+    for bits in [edge] + List.filled_by(64, at => edge ^ (u64(1) << at)) {
+      expect Cell.from_bits(bits) == Cell.pack(plain_from_bits(bits))
+    }
+  }
+}
