@@ -1,6 +1,19 @@
-// The way back from saved bits to a cell.
+// Saving cells, and loading them again.
+//
+// A saved range is each cell's eight bytes in order, lowest first on every machine, with no header.
+// The file and the string table are the caller's to save.
 
 part of cells
+
+// The failure for bytes that end part way through a cell. `byte_count` is how many there were in
+// all.
+pub data CutOff { byte_count: Int }
+
+CutOff is Shown {
+  fn text(self) -> Text {
+    "can't load {@byte_count.with_noun("byte", "bytes")} as cells, which take eight bytes each"
+  }
+}
 
 // Loads a cell from what its `bits` gave. It never fails: the only bits that no cell has are those
 // of stray NaNs, and like any other NaN they become the reserved one.
@@ -20,3 +33,29 @@ pub fn Cell.from_bits(bits: u64) -> Cell {
 
 // Every cell loads again as it was.
 claim every cell: Cell { Cell.from_bits(cell.bits) == cell }
+
+// The bytes that `load` makes this range from.
+pub fn save(range: [Cell]) -> List<u8> {
+  claim result.size == 8 * range.size
+  claim every at in 0..range.size { result.load_le64(8 * at) == range[at].bits }
+  claim terminates
+
+  var bytes = List.filled(8 * range.size, u8(0))
+  for at, cell in range { bytes.store_le64(8 * at, cell.bits) }
+  bytes
+}
+
+// Loads each eight bytes as `Cell.from_bits` does, or fails if the last cell is cut off.
+pub fn load(bytes: [u8]) -> List<Cell> fails CutOff {
+  claim fails == (bytes.size % 8 != 0)
+  claim if fails CutOff(problem) { problem.byte_count == bytes.size }
+  claim if succeeds { 8 * result.size == bytes.size }
+  claim if succeeds {
+    every at in 0..result.size { result[at] == Cell.from_bits(bytes.load_le64(8 * at)) }
+  }
+
+  claim terminates
+
+  if bytes.size % 8 != 0 { fail CutOff { byte_count: bytes.size } }
+  List.filled_by(bytes.size / 8, at => Cell.from_bits(bytes.load_le64(8 * at)))
+}

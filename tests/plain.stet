@@ -126,6 +126,15 @@ pub fn plain_from_bits(bits: u64) -> Value {
   }
 }
 
+// What the bytes of whole cells load as, a byte at a time.
+pub fn plain_load(bytes: [u8]) -> List<Value> {
+  bytes.chunks(8).map(eight => {
+    var bits: u64 = 0
+    for byte in reverse eight { bits = bits * 256 + u64(byte) }
+    plain_from_bits(bits)
+  })
+}
+
 // Bits at and beside both ends of each kind's patterns, with either sign.
 pub fn edge_bits() -> List<u64> {
   var patterns = List<u64>()

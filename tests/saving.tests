@@ -1,6 +1,7 @@
-import ../cells { Cell, Value }
+import codec
+import ../cells { Cell, CutOff, Value, load, save }
 import ./helpers { blank, boolean, error, integer, number }
-import ./plain { edge_bits, plain_from_bits }
+import ./plain { edge_bits, edge_values, plain_from_bits, plain_load }
 
 test "a double's bits load as that number" {
   (bits, value) = each(
@@ -61,4 +62,51 @@ test "edge bits load as the plain version's cell, and so do those that differ in
       expect Cell.from_bits(bits) == Cell.pack(plain_from_bits(bits))
     }
   }
+}
+
+fn three_cells() -> List<Cell> { [number(2.5), integer(4), blank()] }
+
+fn three_cells_saved() -> List<u8> {
+  codec.from_hex("0000000000000440" + "040000000000fcff" + "000000000000f4ff")
+    else panic("it's hex")
+}
+
+test "a range saves as each cell's bytes, lowest first, and loads from them" {
+  expect save(three_cells()) == three_cells_saved()
+
+  range = load(three_cells_saved())
+  expect range == three_cells()
+  expect cells.sum(range) == number(6.5)
+  expect cells.count(range) == integer(2)
+  expect cells.average(range) == number(3.25)
+}
+
+test "a range loads from a part of a longer run of bytes, wherever it starts" {
+  header_size = each(0..=8)
+  file = List.filled(header_size, u8(0xff)) + three_cells_saved() + [0xff]
+  expect load(file[header_size..header_size + 24]) == three_cells()
+}
+
+test "an empty range saves as no bytes, which load as an empty range" {
+  expect save([]).is_empty()
+  expect load([]).is_empty()
+}
+
+test "bytes that end part way through a cell are refused, with their number" {
+  byte_count = 8 * each(0..=3) + each(1..=7)
+  bytes = three_cells_saved() + List.filled(7, u8(0))
+  expect load(bytes[..byte_count]) fails CutOff { byte_count }
+}
+
+expect "{CutOff { byte_count: 25 }}" == "can't load 25 bytes as cells, which take eight bytes each"
+
+test "any range loads again as it was saved" (values: List<Value>) {
+  range = (values + edge_values()).map(value => Cell.pack(value))
+  expect load(save(range)) == range
+}
+
+test "any bytes load as the plain version's cells, or are refused" (bytes: List<u8>) {
+  whole = bytes[..bytes.size - bytes.size % 8]
+  expect load(whole) == plain_load(whole).map(value => Cell.pack(value))
+  if whole.size < bytes.size { expect load(bytes) fails CutOff { byte_count: bytes.size } }
 }
