@@ -106,6 +106,25 @@ fn check_doubles() {
   }
 }
 
+// Loads each pattern in every lane, from bytes that start at every alignment, and saves it again.
+fn check_loading() {
+  for shift in 0..widest_vector {
+    column = List.filled(shift, u64(0)) + edge_bits() + List.filled(widest_vector, u64(0))
+    expected = column.map(bits => Cell.pack(plain.plain_from_bits(bits)))
+    for header_size in 0..8 {
+      file = List.filled(header_size, u8(0xff)) + column.flat_map(bits => bits.le_bytes())
+      loaded = cells.load(file[header_size..])
+      for row, bits in column {
+        if loaded[row] != expected[row] { panic("{bits.hex(16)} loaded as {bits_of(loaded[row])}") }
+      }
+
+      if cells.save(loaded) != expected.flat_map(cell => cell.bits.le_bytes()) {
+        panic("{loaded.size} cells were saved as the wrong bytes")
+      }
+    }
+  }
+}
+
 fn check_sum(values: [Value]) {
   total = cells.sum(values.map(value => Cell.pack(value)))
   expected = Cell.pack(plain_sum(values))
@@ -195,6 +214,7 @@ fn check_wide_totals() {
 
 fn main() {
   check_doubles()
+  check_loading()
   check_arithmetic(edge_pairs())
   check_arithmetic(pairs_near_the_ends())
   for size in 2..=17 { check_sums(size, List.filled_by(size - 1, row => row)) }

@@ -11,17 +11,23 @@ fn check(is_right: Bool, what: Str) {
 }
 
 // The best of a few runs is taken, since the machine may be busy.
-fn time(name: Str, expected: Cell, work: fn() -> Cell) {
+fn time_and_check<T>(name: Str, work: fn() -> T, check_answer: fn(T)) {
   var best = 1h
   for _ in 0..5 {
     start = Clock.monotonic()
-    total = work()
+    answer = work()
     best = min(best, Clock.monotonic() - start)
-    check(total == expected, "{name} came to {total}, and not {expected}")
+    check_answer(answer)
   }
 
   Console.print("{name}: {best}")
   check(best < 1s, "{name} took {best}")
+}
+
+fn time(name: Str, expected: Cell, work: fn() -> Cell) {
+  time_and_check(name, work, total => {
+    check(total == expected, "{name} came to {total}, and not {expected}")
+  })
 }
 
 fn time_sum(name: Str, range: [Cell], expected: Cell) {
@@ -37,6 +43,28 @@ fn time_summaries(name: Str, range: [Cell], expected: Answers) {
   time("MIN of {name}", expected.minimum, () => cells.minimum(range))
   time("MAX of {name}", expected.maximum, () => cells.maximum(range))
   time("AVERAGE of {name}", expected.average, () => cells.average(range))
+}
+
+// Returns the range as it was loaded again.
+fn time_saving(name: Str, range: [Cell]) -> List<Cell> {
+  saved = range.flat_map(cell => cell.bits.le_bytes())
+  time_and_check(
+    "saving {name}",
+    () => cells.save(range),
+    bytes => {
+      check(bytes.size == 80_000_000 and bytes == saved, "the bytes of {name}")
+    },
+  )
+
+  time_and_check(
+    "loading {name}",
+    () => cells.load(saved) catch problem { panic("{problem}") },
+    loaded => {
+      check(loaded == range, "{name} didn't load as they were saved")
+    },
+  )
+
+  cells.load(saved)
 }
 
 // The kinds come in random order, so that no branch on them could be predicted.
@@ -76,7 +104,8 @@ fn summarize_mixed_cells() {
     else => Value.blank
   })
 
-  time_summaries("mixed cells with gaps", values.map(value => Cell.pack(value)), Answers {
+  loaded = time_saving("mixed cells with gaps", values.map(value => Cell.pack(value)))
+  time_summaries("mixed cells with gaps", loaded, Answers {
     sum: Cell.pack(plain.plain_sum(values)),
     count: Cell.pack(plain.plain_count(values)),
     counta: Cell.pack(plain.plain_counta(values)),
@@ -89,7 +118,8 @@ fn summarize_mixed_cells() {
 // Every value here is a new maximum.
 fn summarize_odd_positions() {
   range = List.filled_by(size, i => if i % 2 == 0 { Cell.blank() } else { Cell.from_integer(i) })
-  time_summaries("odd positions", range, Answers {
+  loaded = time_saving("odd positions", range)
+  time_summaries("odd positions", loaded, Answers {
     sum: Cell.from_integer(25_000_000_000_000),
     count: Cell.from_integer(5_000_000),
     counta: Cell.from_integer(5_000_000),
