@@ -59,3 +59,8 @@ pub fn load(bytes: [u8]) -> List<Cell> fails CutOff {
   if bytes.size % 8 != 0 { fail CutOff { byte_count: bytes.size } }
   List.filled_by(bytes.size / 8, at => Cell.from_bits(bytes.load_le64(8 * at)))
 }
+
+// Any range that's saved loads again exactly as it was.
+pub proof fn saved_range_loads_again(range: [Cell]) {
+  claim (load(save(range)) == range) catch _ { false }
+}
