@@ -97,8 +97,8 @@ server, where they vary by a fifth or more between runs.
 Its memory peaks at 471 MiB, of which the cells themselves are 458 MiB. Arithmetic, the sum and the
 summaries allocate nothing, and start no threads.
 
-test/ten_million.stet times these on ten million cells of mixed kinds in random order, of which a fifth
-are blank: `stet build test/ten_million.stet -o tmp/ten_million && tmp/ten_million`.
+bench/ten_million.stet times these on ten million cells of mixed kinds in random order, of which a fifth
+are blank: `stet build bench/ten_million.stet -o tmp/ten_million && tmp/ten_million`.
 
 | SUM | COUNT | COUNTA | MIN | MAX | AVERAGE |
 |-|-|-|-|-|-|

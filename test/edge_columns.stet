@@ -1,5 +1,5 @@
 // Runs edge values down columns in a built program, since only that runs real vector code, and
-// compares every answer with the plain version's.
+// compares every answer with the plain version's. test/optimized.sh builds and runs it.
 //
 // After an edit, see that the loops are still vector code: `stet asm fill test/edge_columns.stet`.
 

@@ -1,4 +1,5 @@
 // Runs ten million cells through a built program, checks the answers, and prints the times.
+// test/optimized.sh runs it.
 
 import random
 import ../cells { Cell, StringHandle, Value }
@@ -7,7 +8,9 @@ import ../tests/plain
 const size = 10_000_000
 
 fn check(is_right: Bool, what: Str) {
-  if not is_right { panic("wrong: {what}") }
+  if is_right { return }
+  Console.print("wrong: {what}")  // An optimized build leaves the values out of a panic's message.
+  panic("a check failed")
 }
 
 // The best of a few runs is taken, since the machine may be busy.
