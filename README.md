@@ -41,8 +41,9 @@ Each check is one comparison, after a mask for a boolean, a string or an error. 
 none for any other kind. `kind()` names the kind, `unpack()` gives a `Value` to match on, and
 `Cell.pack` undoes that. `bits` is the raw u64, whose layout is at the top of cells.stet.
 
-Only `from_integer` fails in a way that you can catch. `Value.integer(n)` and `StringHandle(n)` panic
-in your code if `n` is out of range, so check outside input first, as with `cells.Integer.of(n)`.
+Only `from_integer` and `cells.load` fail in a way that you can catch. `Value.integer(n)` and
+`StringHandle(n)` panic in your code if `n` is out of range, so check outside input first, as with
+`cells.Integer.of(n)`.
 
 `==` compares kind and bits, so the NaN equals itself, 0.0 differs from -0.0, and the integer 1
 differs from the number 1.0. A blank equals only itself.
@@ -79,6 +80,35 @@ Each takes a range and gives a cell. Here a *value* is a number or an integer.
 - AVERAGE gives #NUM! if the sum does, or if the sum is infinite though no value is. If rounding puts
   the quotient below MIN or above MAX, it gives that end, so three cells of 0.1 average to 0.1.
 
+## Saving and loading
+```stet
+import sheet/cells { Cell }
+
+fn main() {
+  price = Cell.from_number(2.5)
+  column = [price, Cell.from_integer(4), Cell.blank()]
+  bytes = cells.save(column)  // These 24 bytes are yours to write to a file.
+  loaded = cells.load(bytes)
+  Console.print("{cells.sum(loaded)} {Cell.from_bits(price.bits)}")  // 6.5 2.5
+
+  _ = cells.load(bytes[..7]) catch problem {
+    Console.print("cut off after {problem.byte_count} bytes")  // cut off after 7 bytes
+  }
+}
+```
+
+- `Cell.from_bits(bits)` gives the cell with those 64 bits, and never fails. The only bits that no cell
+  has are stray NaNs, such as `fff8_0000_0000_0000`, and those become the one reserved NaN. For a double
+  from elsewhere use `from_number`, since its NaN may have the bits of an integer or a handle.
+- `cells.save(range)` gives each cell's eight bytes in order, lowest first on every machine, with no
+  header.
+- `cells.load(bytes)` loads each eight as `from_bits` does. They may be any part of a longer run, such as
+  `file[3..]`. If their number isn't a multiple of eight, it fails with `CutOff`, whose `byte_count` is
+  that number.
+
+The file and the string table are yours to save. Loading can't tell that whole cells are missing or
+changed, or that a handle is outside your table, so check those yourself.
+
 ## Speed
 bench/sheet.stet makes 30 columns of a million rows, and then recalculates 30 formula columns from
 them 20 times. To time it: `stet build bench/sheet.stet -o tmp/sheet && tmp/sheet`, and for the last
@@ -100,9 +130,11 @@ summaries allocate nothing, and start no threads.
 bench/ten_million.stet times these on ten million cells of mixed kinds in random order, of which a fifth
 are blank: `stet build bench/ten_million.stet -o tmp/ten_million && tmp/ten_million`.
 
-| SUM | COUNT | COUNTA | MIN | MAX | AVERAGE |
-|-|-|-|-|-|-|
-| 8 ms | 11 ms | 8 ms | 22 ms | 22 ms | 65 ms |
+| SUM | COUNT | COUNTA | MIN | MAX | AVERAGE | `save` | `load` |
+|-|-|-|-|-|-|-|-|
+| 8 ms | 11 ms | 8 ms | 22 ms | 22 ms | 65 ms | 21 ms | 30 ms |
+
+The times for `save` and `load` include allocating the 80 MB that each returns, but no file.
 
 - **Fill one column at a time.** A loop such as `out[row] = a[row].add(b[row])` becomes vector code,
   and takes about 2 ns a cell whatever the kinds are, blanks included. Filling all 30 columns of each
@@ -133,11 +165,17 @@ are blank: `stet build bench/ten_million.stet -o tmp/ten_million && tmp/ten_mill
 - Two ranges that differ only in their blanks have the same sum and summaries, to the last bit.
 - No operation, sum or summary gives the NaN, a blank, a boolean or a string, and a sum is never
   negative zero.
-- Nothing in the package panics. Arithmetic, `sum` and the summaries allocate nothing, and `sum` and
-  the summaries always finish.
+- Any cell or range that's saved loads again exactly as it was.
+- `from_bits` keeps the bits of every cell and of every double but a NaN, and gives the reserved NaN for
+  any others.
+- `save` gives just each cell's eight bytes in order, lowest first, and `load` gives one cell for each
+  eight, as `from_bits` would. It refuses exactly the bytes whose number isn't a multiple of eight, and
+  gives that number.
+- Nothing in the package panics, whatever bytes it loads. Arithmetic, `sum` and the summaries allocate
+  nothing, and `sum`, the summaries, `save` and `load` always finish.
 
 The claims are at the top of each function, in words that rules.stet defines. Those that compare two
-calls are the two `pub proof fn`s. The lemmas are in proofs/.
+calls stand alone or in a `pub proof fn`. The lemmas are in proofs/.
 
 ### Where the proofs stop
 - "The nearest double" is proved to be what one operation on doubles, or one conversion to a double,
@@ -148,15 +186,20 @@ calls are the two `pub proof fn`s. The lemmas are in proofs/.
   for every integer in a cell is the language's promise too.
 - That nothing is allocated is checked in this package's own native code, and not for JavaScript. To
   have it checked in your program, put `claim never allocates` on the function that calls it.
+- `save` and `load` need as much memory again as their input, and running out of it isn't covered.
 - The proofs are about the source. The vector code that the compiler makes from it is only tested.
 
 ## What's only tested
 - That a built program's vector loops give the answers of the plain versions in tests/plain.stet.
   test/edge_columns.stet puts infinities, NaNs, both zeros, every other kind and integers near the
-  range's ends in every lane. On x86-64 it's run again as a processor without AVX2 would run it.
+  range's ends in every lane, and loads edge bits at every alignment. On x86-64 it's run again as
+  a processor without AVX2 would run it.
   Only the machine that the tests are on is covered, so run them on any other kind that you use.
 - That the benchmark's full sheet gets the answers that it got before the tuning, and before blanks.
 - That a cell takes eight bytes, that each kind keeps its bits, and how it prints, including each error's label.
 - That a caller's loop down a column becomes vector code for AVX2, in each of the five operations.
-- That the sum and each summary of ten million cells take under a second. No test checks the other
-  times under Speed.
+- That a long formula fills a column in at most twice the time that its operations take one at a time,
+  with the same answers. bench/long_formulas.stet tries all 125 chains of three operations, and one each
+  of four, five and six, on integers, numbers and mixed cells.
+- That the sum, each summary, `save` and `load` take under a second on ten million cells. No test checks
+  the other times under Speed.
