@@ -38,6 +38,7 @@ claim every cell: Cell { Cell.from_bits(cell.bits) == cell }
 pub fn save(range: [Cell]) -> List<u8> {
   claim result.size == 8 * range.size
   claim every at in 0..range.size { result.load_le64(8 * at) == range[at].bits }
+  claim never panics
   claim terminates
 
   var bytes = List.filled(8 * range.size, u8(0))
@@ -54,6 +55,7 @@ pub fn load(bytes: [u8]) -> List<Cell> fails CutOff {
     every at in 0..result.size { result[at] == Cell.from_bits(bytes.load_le64(8 * at)) }
   }
 
+  claim never panics
   claim terminates
 
   if bytes.size % 8 != 0 { fail CutOff { byte_count: bytes.size } }
