@@ -1,0 +1,49 @@
+# Reviews
+
+## 2027-01-06, at 4ea1e04
+**No bug found.**
+
+### What I tried
+All through a separate program that added the package with `stet add`.
+- **Against a model in Python,** bit for bit. Everything agreed in an optimized build, in one without
+  AVX2 and in a development build. The single operations and the ranges agreed in JavaScript and Wasm too.
+  - 114 formulas on 100,003 rows: each operation alone, in pairs, and with a constant on either side. The
+    cells were of every kind, with stray NaNs, and answers beside 2^50, 2^53, 2^63 and 2^64.
+  - The sum and the five summaries of 60,400 ranges of 0 to about 20,000 cells, with many ties, both
+    zeros, runs of one kind, and errors, NaNs and infinities at a block's ends.
+- **Saving and loading:** every length from 0 to 32 bytes, and bytes after a header of three.
+- **Size:** ten million blanks, zeros, ties, NaNs, subnormals and ever new extremes. The slowest call took
+  0.29 s. 600 million of the widest integer summed, averaged, saved and loaded correctly.
+- **Misuse:** integers just past the range and at Int's ends are refused. Building a `Cell` from raw bits
+  with braces, or assigning to `bits`, doesn't compile.
+- README.md's two examples and the demo print what they should.
+
+Nothing was run on arm64.
+
+### For the owner to decide
+README.md or NOTES.md gives each of these rules, so they aren't counted as bugs, but each could hurt a user.
+1. **Should a sum lose a small number when an integer and a number cancel?** The integer 999999999999999
+   and the numbers -999999999999999.0 and 0.05 sum to 0.0. A chain of `add` gives 0.05, and so does `sum`
+   if the first cell is a number, which prints the same. At an everyday size, the integer 1000000000,
+   -1e9 and 0.01 sum to 0.009999990463256836.
+2. **Should bits that no cell has be changed silently on loading?** `fff3000000000007` (an eighth error
+   code) and `fff5000000000000` (a new kind) load as the NaN and save again as `7ff8000000000000`.
+   `is_error` is false, COUNT counts the cell, and the sum is #NUM!. So if a later version adds a code or
+   a kind, opening and saving its sheet with this one loses those cells. The ticket says that the bits
+   are kept, and SPEC.md allows only one NaN. This is NOTES.md's open question.
+3. **Should finite numbers overflow to infinity, with no error?** 1e308 × 10 is Infinity, and so is the
+   sum of [1e308, 1e308, -1e308, -1e308], whose true total is 0. AVERAGE gives #NUM! there, and for
+   [1e308, 1e308].
+4. **Should a product of integers lose digits, with no error?** 999999999999999 × 11 is the number
+   10999999999999988, which prints like an integer. The true product ends in 9.
+5. **Is it enough that the engine checks its own file?** Four saved cells that are cut after 24 bytes load
+   as three, and eight bytes of `ff` load as the integer 1125899906842623. The ticket's format has nothing
+   by which to tell.
+
+### What's called proved
+I read each sentence against its claims, and tried seven slips in a scratch copy. The prover refused a
+panic in either printing function or in `count`, and a `counta` that refuses one size. Three slips passed
+every proof, and are left to the tests: swapping the tags of strings and errors, swapping two error codes,
+and putting the wrong integer in `TooWide`. The first two would make an earlier version's files load
+wrongly, so README.md now says that the round trip is proved within one version. It also says that a sum
+that's proved "to the last bit" may still be far from the true total.
