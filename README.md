@@ -165,12 +165,11 @@ The times for `save` and `load` include allocating the 80 MB that each returns, 
 - Two ranges that differ only in their blanks have the same sum and summaries, to the last bit.
 - No operation, sum or summary gives the NaN, a blank, a boolean or a string, and a sum is never
   negative zero.
-- Any cell or range that's saved loads again exactly as it was.
-- `from_bits` keeps the bits of every cell and of every double but a NaN, and gives the reserved NaN for
-  any others.
-- `save` gives just each cell's eight bytes in order, lowest first, and `load` gives one cell for each
-  eight, as `from_bits` would. It refuses exactly the bytes whose number isn't a multiple of eight, and
-  gives that number.
+- Any cell or range that's saved loads again exactly as it was, in the same version of this package.
+- `from_bits` keeps the bits that it's given, except that a stray NaN becomes the reserved one.
+- `save` gives each cell's eight bytes in order, lowest first, and nothing else.
+- `load` gives one cell for each eight bytes, as `from_bits` would. It fails exactly when the number of
+  bytes isn't a multiple of eight, and the failure gives that number.
 - Nothing in the package panics, whatever bytes it loads. Arithmetic, `sum` and the summaries allocate
   nothing, and `sum`, the summaries, `save` and `load` always finish.
 
@@ -178,6 +177,11 @@ The claims are at the top of each function, in words that rules.stet defines. Th
 calls stand alone or in a `pub proof fn`. The lemmas are in proofs/.
 
 ### Where the proofs stop
+- The sum and AVERAGE are proved to add in the order that Arithmetic gives, not to be near the true
+  answer. Rounding can lose a small number: the integer 999999999999999 and the numbers
+  -999999999999999.0 and 0.05 sum to 0.0.
+- Which bits stand for each integer, boolean, string, error and the blank is only tested. A file that's
+  saved by one version of this package and loaded by another relies on that.
 - "The nearest double" is proved to be what one operation on doubles, or one conversion to a double,
   gives from the exact operands. That such a step rounds to the nearest is the language's promise.
   Tests compare wide products with 128-bit arithmetic, and check totals of up to 69 bits that lie at
