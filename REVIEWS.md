@@ -47,3 +47,46 @@ every proof, and are left to the tests: swapping the tags of strings and errors,
 and putting the wrong integer in `TooWide`. The first two would make an earlier version's files load
 wrongly, so README.md now says that the round trip is proved within one version. It also says that a sum
 that's proved "to the last bit" may still be far from the true total.
+
+## 2027-01-06, second review, at 863cf4e
+**No bug found.** I looked where the review above didn't.
+
+### What I tried
+Answers were compared bit for bit with a new model in Python, unless a line says otherwise.
+- **Other shapes of caller:** 61 of them, in an optimized build, one without AVX2 and a development
+  build. They had columns that read their own cells 0 to 19 rows away, reversed, strided and conditional
+  fills, summaries written back into their range, cells inside records, optionals and variants, and 16
+  tasks that read one column.
+- **Printing:** 333,909 cells, with every power of two and of ten and their neighbors, in native code,
+  JavaScript and Wasm. I read both failures' messages, and the numbers in them are right.
+- **Constants:** 14,292 answers that the compiler worked out at build time.
+- **A host in C:** 30,445 operations in each of six floating-point modes: the four roundings, subnormals
+  flushed to zero, and traps on. Signaling NaNs fold. Every length from 0 to 4,096 bytes loads or is
+  refused as it should be, when it ends at an unreadable page.
+- **Saving and loading in JavaScript and Wasm:** 1,960 patterns around every tag, at all eight alignments,
+  and ten million mixed cells.
+- **Earlier versions:** every error code, both booleans, the last handle, the NaN, 0 and the integers at
+  the range's ends have the bits that they had at cfb7271, 3cbc6d6 and 52e4611.
+- **Speed:** 50 formulas of 3 to 20 operations, with brackets and constants, gave the answers of their
+  steps in at most 1.3 times as long. Blanks cost what zeros do, within the machine's noise.
+- **Shipping:** `stet release` passes for the package, and for a caller with `must not panic` and
+  `claim never allocates`. So does that caller's `stet prove deps`.
+- **Misuse:** forging a cell by `..`, `replace` or an editing pattern doesn't compile.
+
+Again, nothing was run on arm64.
+
+### For the owner to decide
+These follow on from the five above. README.md or NOTES.md names a gap near each.
+6. **Do the rules on size and speed apply to a build for JavaScript?** If they do, this is a bug. With
+   `--lib js` on Node 22 the answers are right, but a loaded cell takes about 52 bytes, where NOTES.md's
+   rule 1 says eight. On ten million mixed cells, `load` takes 2.4 to 2.8 s and AVERAGE 1.0 to 1.3 s,
+   where rules 13 and 6 say a fraction of a second. Loading nine such columns, 720 MB as saved, fills
+   Node's default 4 GB heap and ends the process. With `--lib wasm` all nine fit in 893 MiB, `load` takes
+   0.15 s and AVERAGE 0.12 s. I didn't count it, since the package exports nothing to JavaScript, and I
+   had to write a wrapper. But README.md's only warning about JavaScript is that allocation isn't checked.
+7. **Is a warning enough for doubles that another program wrote?** A file of plain doubles loads as the
+   right numbers until it has a negative NaN with a payload. The NaN `ffffffffe0000000`, which is a 32-bit
+   float of all ones once it's widened, loads as the integer 1125899369971712, and `sum` adds it in. By
+   `from_number`, which README.md says to use, the sum is #NUM!. The ticket asks for those bits to load so.
+8. **Should sorting a range be able to turn its AVERAGE into an error?** [-infinity, 1e308, 1e308]
+   averages to -Infinity, and the same cells from largest to smallest give #NUM!, as NOTES.md says.
