@@ -98,16 +98,39 @@ fn main() {
 ```
 
 - `Cell.from_bits(bits)` gives the cell with those 64 bits, and never fails. The only bits that no cell
-  has are stray NaNs, such as `fff8_0000_0000_0000`, and those become the one reserved NaN. For a double
-  from elsewhere use `from_number`, since its NaN may have the bits of an integer or a handle.
+  has are stray NaNs, such as `fff8_0000_0000_0000`, and those become the one reserved NaN,
+  `7ff8_0000_0000_0000`.
 - `cells.save(range)` gives each cell's eight bytes in order, lowest first on every machine, with no
   header.
 - `cells.load(bytes)` loads each eight as `from_bits` does. They may be any part of a longer run, such as
   `file[3..]`. If their number isn't a multiple of eight, it fails with `CutOff`, whose `byte_count` is
   that number.
 
-The file and the string table are yours to save. Loading can't tell that whole cells are missing or
-changed, or that a handle is outside your table, so check those yourself.
+The file and the string table are yours to save.
+
+## Limits
+The package gives no warning when you meet one of these.
+
+- **A sum can lose a small number.** It adds the integers' total last, so it can round differently from
+  a chain of `add`. The integer 999999999999999 and the numbers -999999999999999.0 and 0.05 sum to 0.0.
+  The chain gives 0.05, and so does `sum` if the first cell is a number.
+- **Finite numbers can overflow to infinity,** which isn't an error. 1e308 × 10 is infinity, and so is
+  the sum of [1e308, 1e308, -1e308, -1e308], whose AVERAGE is #NUM!.
+- **Sorting a range can change its sum and its AVERAGE,** even into an error. [-infinity, 1e308, 1e308]
+  averages to -infinity, but [1e308, 1e308, -infinity] to #NUM!.
+- **Past 2^53, an answer from integers can lose its last digits.** 999999999999999 × 11 is the number
+  10999999999999988.0, which prints like an integer. The true product ends in 9.
+- **Loading doesn't check your file.** It can't tell that whole cells are missing or changed, or that a
+  handle is outside your table, so check those yourself.
+- **Bits that no cell has are lost on loading.** They become the NaN, which COUNT counts and `save`
+  writes as `7ff8_0000_0000_0000`. So if a later version adds a kind or an error code, opening and saving
+  its sheet with this version loses those cells.
+- **`load` and `from_bits` aren't for another program's doubles,** whose NaNs may have the bits of another
+  kind. The NaN `ffff_ffff_e000_0000` loads as the integer 1125899369971712, and `sum` adds it in. Use
+  `from_number` for those doubles.
+- **The eight bytes and the times aren't promised in a build for JavaScript.** On Node 22, a cell took
+  about 52 bytes of memory, loading ten million took about 2.6 s, and loading 90 million filled the
+  default heap, which ends the process. A saved cell still takes eight bytes.
 
 ## Speed
 bench/sheet.stet makes 30 columns of a million rows, and then recalculates 30 formula columns from
@@ -178,8 +201,7 @@ calls stand alone or in a `pub proof fn`. The lemmas are in proofs/.
 
 ### Where the proofs stop
 - The sum and AVERAGE are proved to add in the order that Arithmetic gives, not to be near the true
-  answer. Rounding can lose a small number: the integer 999999999999999 and the numbers
-  -999999999999999.0 and 0.05 sum to 0.0.
+  answer. Limits shows how far off they can be.
 - Which bits stand for each integer, boolean, string, error and the blank is only tested. A file that's
   saved by one version of this package and loaded by another relies on that.
 - "The nearest double" is proved to be what one operation on doubles, or one conversion to a double,
