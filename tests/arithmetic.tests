@@ -22,6 +22,19 @@ test "an integer answer that's too wide becomes the nearest double" {
   expect integer(1 << 32).multiply(integer(1 << 32)) == number(18_446_744_073_709_551_616.0)
 }
 
+test "a wide answer can lose its last digits, and stays a number once it's one" {
+  expect integer(999_999_999_999_999).multiply(integer(11)) == number(10_999_999_999_999_988.0)
+  expect integer(1_125_899_906_842_623).add(integer(1)).subtract(integer(1))
+    == number(1_125_899_906_842_623.0)
+}
+
+test "a zero answer has a sign only if it's a number" {
+  expect integer(0).multiply(integer(-5)) == integer(0)
+  expect integer(0).multiply(number(-5.0)) == number(-0.0)
+  expect integer(0).divide(integer(-5)) == number(-0.0)
+  expect blank().multiply(number(-2.5)) == number(-0.0)
+}
+
 test "the left error wins, and any error wins over a new one" {
   expect error(:not_available).add(error(:bad_reference)) == error(:not_available)
   expect string().multiply(error(:bad_reference)) == error(:bad_reference)
@@ -54,6 +67,7 @@ test "a blank counts as the integer 0" {
   expect blank().add(integer(5)) == integer(5)
   expect blank().subtract(blank()) == integer(0)
   expect blank().multiply(number(2.5)) == number(0.0)
+  expect blank().multiply(number(F64.infinity())) == error(:bad_number)
   expect blank().divide(integer(4)) == number(0.0)
   expect blank().negate() == integer(0)
   expect integer(7).divide(blank()) == error(:division_by_zero)

@@ -51,6 +51,12 @@ test "bits that no cell has load as the reserved NaN" {
   expect cells.sum([integer(1), cell]) == error(:bad_number)
 }
 
+test "another program's NaN can load as an integer, but is the reserved NaN as a number" {
+  bits: u64 = 0xffff_ffff_e000_0000
+  expect Cell.from_bits(bits) == integer(1_125_899_369_971_712)
+  expect Cell.from_number(F64.from_bits(bits)).bits == 0x7ff8_0000_0000_0000
+}
+
 test "any cell loads again from its bits" (value: Value) {
   cell = Cell.pack(value)
   expect Cell.from_bits(cell.bits) == cell
@@ -66,9 +72,10 @@ test "edge bits load as the plain version's cell, and so do those that differ in
 
 fn three_cells() -> List<Cell> { [number(2.5), integer(4), blank()] }
 
+fn hex_bytes(digits: Str) -> List<u8> { codec.from_hex(digits) else panic("it's hex") }
+
 fn three_cells_saved() -> List<u8> {
-  codec.from_hex("0000000000000440" + "040000000000fcff" + "000000000000f4ff")
-    else panic("it's hex")
+  hex_bytes("0000000000000440" + "040000000000fcff" + "000000000000f4ff")
 }
 
 test "a range saves as each cell's bytes, lowest first, and loads from them" {
@@ -79,6 +86,21 @@ test "a range saves as each cell's bytes, lowest first, and loads from them" {
   expect cells.sum(range) == number(6.5)
   expect cells.count(range) == integer(2)
   expect cells.average(range) == number(3.25)
+}
+
+test "bytes that end between two cells load as the cells before that" {
+  range = [boolean(false), Cell.from_string(258), error(:division_by_zero)]
+  bytes = save(range)
+  expect bytes == hex_bytes("000000000000f1ff" + "020100000000f2ff" + "010000000000f3ff")
+  expect load(bytes[..16]) == range[..2]
+}
+
+test "an error code that doesn't exist loads as the NaN, and is saved as that" {
+  range = load(hex_bytes("070000000000f3ff"))
+  expect range == [number(F64.nan())]
+  expect cells.count(range) == integer(1)
+  expect cells.minimum(range) == error(:bad_number)
+  expect save(range) == hex_bytes("000000000000f87f")
 }
 
 test "a range loads from a part of a longer run of bytes, wherever it starts" {

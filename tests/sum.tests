@@ -36,6 +36,12 @@ test "the integers' total is added after the numbers, wherever the integers are"
   expect integer(100).add(number(-100.0)).add(number(0.1)) == number(0.1)
 }
 
+test "a small number is lost where an integer cancels a number, but not where two numbers do" {
+  rest: List<Cell> = [number(-999_999_999_999_999.0), number(0.05)]
+  expect sum([integer(999_999_999_999_999)] + rest) == number(0.0)
+  expect sum([number(999_999_999_999_999.0)] + rest) == number(0.05)
+}
+
 test "an integer total that's too wide becomes the nearest double" {
   expect sum([integer(max_integer - 1), integer(1)]) == integer(max_integer)
   expect sum([integer(min_integer + 1), integer(-1)]) == integer(min_integer)

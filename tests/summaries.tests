@@ -108,6 +108,16 @@ test "an average is infinite only if a value is" {
   expect average([huge, huge, infinity.negate()]) == error(:bad_number)
 }
 
+test "the order of large numbers decides whether their sum and average overflow" {
+  sorted = [number(1e308), number(1e308), number(-1e308), number(-1e308)]
+  expect sum(sorted) == number(F64.infinity())
+  expect average(sorted) == error(:bad_number)
+
+  alternating = [number(1e308), number(-1e308), number(1e308), number(-1e308)]
+  expect sum(alternating) == number(0.0)
+  expect average(alternating) == number(0.0)
+}
+
 fn totals_of(range: [Cell]) -> [Cell; 6] {
   [sum(range), count(range), counta(range), minimum(range), maximum(range), average(range)]
 }
