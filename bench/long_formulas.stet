@@ -7,6 +7,7 @@
 
 import random
 import ../cells { Cell }
+import ../tests/calls { Operator }
 
 // The two ways take turns in many short runs, and a formula fails only if it's too slow in most of
 // them, so a busy or a slow machine doesn't fail it. A good one takes about 1.1 times as long as
@@ -25,8 +26,6 @@ fn Columns.new(kinds: Str, next_cell: fn() -> Cell) -> Columns {
     c: List.filled_by(rows, _ => next_cell()),
   }
 }
-
-type Operator = add | subtract | multiply | divide | negate
 
 // A formula starts from column a, and its operations take b, c, a, b and so on. Negating skips one.
 fn Columns.fill_in_steps(self, edit out: [Cell], operators: [Operator]) {

@@ -7,11 +7,10 @@
 
 import random
 import ../cells { Cell, ErrorCode, StringHandle }
+import ../tests/calls { Operator, fill_column }
 
 const input_count = 30
 const formula_count = 30
-
-type Operator = add | subtract | multiply | divide | negate
 
 // `left` and `right` are positions of input columns. Negating ignores `right`.
 type Formula { operator: Operator, left: Int, right: Int }
@@ -85,16 +84,6 @@ fn formula_for(column: Int) -> Formula {
   }
 }
 
-fn fill(edit out: [Cell], operator: Operator, left: [Cell], right: [Cell]) {
-  match operator {
-    :add => for row in 0..out.size { out[row] = left[row].add(right[row]) }
-    :subtract => for row in 0..out.size { out[row] = left[row].subtract(right[row]) }
-    :multiply => for row in 0..out.size { out[row] = left[row].multiply(right[row]) }
-    :divide => for row in 0..out.size { out[row] = left[row].divide(right[row]) }
-    :negate => for row in 0..out.size { out[row] = left[row].negate() }
-  }
-}
-
 fn mix(digest: u64, bits: u64) -> u64 { (digest.rotate_left(5) ^ bits) *% 0x517c_c1b7_2722_0a95 }
 
 fn subtotal_digest(column: [Cell], ends: [Size]) -> u64 {
@@ -137,7 +126,12 @@ fn Sheet.recalculate(edit self, edit times: Times) -> u64 {
   var start = Clock.monotonic()
   for column in 0..formula_count {
     formula = formula_for(column)
-    fill(edit @outputs[column], formula.operator, @inputs[formula.left], @inputs[formula.right])
+    fill_column(
+      edit @outputs[column],
+      formula.operator,
+      @inputs[formula.left],
+      @inputs[formula.right],
+    )
   }
 
   times.formulas += lap(edit start)

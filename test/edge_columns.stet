@@ -1,43 +1,29 @@
 // Runs edge values down columns in a built program, since only that runs real vector code, and
 // compares every answer with the plain version's. test/optimized.sh builds and runs it.
 //
-// After an edit, see that the loops are still vector code: `stet asm fill test/edge_columns.stet`.
+// After an edit, see that the loops are still vector code:
+// `stet asm fill_column test/edge_columns.stet`.
 
 import random
 import ../cells { Cell, Integer, Value, max_integer }
-import ../tests/plain { Operator, edge_bits, edge_values, plain_answer, plain_sum }
+import ../tests/calls { Operator, fill_column }
+import ../tests/plain { edge_bits, edge_values, plain_answer, plain_sum }
 
 // No vector holds more cells than this.
 const widest_vector = 8
 
 type Pair = (Value, Value)
 
-// With no operator, it negates the left column.
-fn fill(edit out: [Cell], operator: Operator?, left: [Cell], right: [Cell]) {
-  match operator {
-    some(:add) => for row in 0..out.size { out[row] = left[row].add(right[row]) }
-    some(:subtract) => for row in 0..out.size { out[row] = left[row].subtract(right[row]) }
-    some(:multiply) => for row in 0..out.size { out[row] = left[row].multiply(right[row]) }
-    some(:divide) => for row in 0..out.size { out[row] = left[row].divide(right[row]) }
-    none => for row in 0..out.size { out[row] = left[row].negate() }
-  }
-}
-
 fn check_columns(pairs: [Pair]) {
   left = pairs.map(pair => Cell.pack(pair.0))
   right = pairs.map(pair => Cell.pack(pair.1))
   var out = List.filled(pairs.size, Cell.from_string(0))
-  operators: List<Operator?> = [:add, :subtract, :multiply, :divide, none]
-  for operator in operators {
-    fill(edit out, operator, left, right)
+  for operator in Operator.all {
+    fill_column(edit out, operator, left, right)
     for row, (a, b) in pairs {
-      expected = Cell.pack(match operator {
-        some(binary) => plain_answer(binary, a, b)
-        none => plain_answer(:multiply, a, :integer(-1))
-      })
-
+      expected = Cell.pack(plain_answer(operator, a, b))
       if out[row] != expected {
-        call = "{operator?.name else "negate"} of {bits_of(left[row])} and {bits_of(right[row])}"
+        call = "{operator.name} of {bits_of(left[row])} and {bits_of(right[row])}"
         panic("{call} gave {bits_of(out[row])} in row {row}, and not {bits_of(expected)}")
       }
     }

@@ -7,11 +7,11 @@ if [ "$(uname -m)" != x86_64 ]; then
   exit 0
 fi
 
-# The listing has each line of `fill`, and under it a count of the instructions that it became.
-listing=$(stet asm fill bench/sheet.stet)
+# The listing has each line of source, and under it a count of the instructions that it became.
+listing=$(stet asm fill_column bench/sheet.stet)
 for operation in add subtract multiply divide negate; do
   if ! echo "$listing" | grep -A1 ":$operation => for row" | grep -q 'on 256-bit vectors'; then
-    echo "the loop for $operation isn't vector code: see \`stet asm fill bench/sheet.stet\`" >&2
+    echo "the loop for $operation isn't vector code: see \`stet asm fill_column bench/sheet.stet\`" >&2
     exit 1
   fi
 done

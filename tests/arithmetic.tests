@@ -1,5 +1,6 @@
 import random
 import ../cells { Cell, Value, max_integer, min_integer }
+import ./calls { Operator }
 import ./helpers { blank, boolean, error, integer, number, string }
 import ./plain { edge_values, plain_answer }
 
@@ -76,13 +77,10 @@ test "a blank counts as the integer 0" {
 }
 
 fn expect_plain_answers(left: Value, right: Value) {
-  a = Cell.pack(left)
-  b = Cell.pack(right)
-  expect a.add(b) == Cell.pack(plain_answer(:add, left, right))
-  expect a.subtract(b) == Cell.pack(plain_answer(:subtract, left, right))
-  expect a.multiply(b) == Cell.pack(plain_answer(:multiply, left, right))
-  expect a.divide(b) == Cell.pack(plain_answer(:divide, left, right))
-  expect a.negate() == Cell.pack(plain_answer(:multiply, left, :integer(-1)))
+  for operator in Operator.all {
+    expect operator.apply(Cell.pack(left), Cell.pack(right))
+      == Cell.pack(plain_answer(operator, left, right))
+  }
 }
 
 test "every pair of edge values gives the plain version's answers" {

@@ -2,20 +2,24 @@
 // scripts in test/ both use them.
 
 import ../cells { ErrorCode, Integer, StringHandle, Value }
-
-pub type Operator = add | subtract | multiply | divide
+import ./calls { Operator }
 
 // The rules for mixing kinds, on unpacked values and with 128-bit integers.
-// allow(may-not-terminate): each call turns one of the two operands into an integer.
 pub fn plain_answer(operator: Operator, left: Value, right: Value) -> Value {
+  // Negating has one operand, so only that one's kind may decide which rule applies.
+  plain_on_values(operator, left, if operator is :negate { left } else { right })
+}
+
+// allow(may-not-terminate): each call turns one of the two operands into an integer.
+fn plain_on_values(operator: Operator, left: Value, right: Value) -> Value {
   match (left, right) {
     (:error(_), _) => left
     (_, :error(_)) => right
     (:string(_), _) | (_, :string(_)) => :error(:wrong_kind)
-    (:blank, _) => plain_answer(operator, :integer(0), right)
-    (_, :blank) => plain_answer(operator, left, :integer(0))
-    (:boolean(a), _) => plain_answer(operator, :integer(Int(a)), right)
-    (_, :boolean(b)) => plain_answer(operator, left, :integer(Int(b)))
+    (:blank, _) => plain_on_values(operator, :integer(0), right)
+    (_, :blank) => plain_on_values(operator, left, :integer(0))
+    (:boolean(a), _) => plain_on_values(operator, :integer(Int(a)), right)
+    (_, :boolean(b)) => plain_on_values(operator, left, :integer(Int(b)))
     (:integer(a), :integer(b)) => plain_on_integers(operator, a, b)
     (:integer(a), :number(y)) => plain_on_numbers(operator, F64(a), y)
     (:number(x), :integer(b)) => plain_on_numbers(operator, x, F64(b))
@@ -29,6 +33,7 @@ fn plain_on_integers(operator: Operator, a: i128, b: i128) -> Value {
     :subtract => a - b
     :multiply => a * b
     :divide => return plain_on_numbers(operator, F64(a), F64(b))
+    :negate => -a
   }
 
   if exact.abs() < 1 << 50 { :integer(Int(exact)) } else { :number(F64(exact)) }
@@ -41,6 +46,7 @@ fn plain_on_numbers(operator: Operator, x: F64, y: F64) -> Value {
     :multiply => x * y
     :divide if y == 0.0 => return :error(:division_by_zero)
     :divide => x / y
+    :negate => -x
   }
 
   if answer.is_nan() { :error(:bad_number) } else { :number(answer) }
