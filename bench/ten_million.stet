@@ -3,7 +3,8 @@
 
 import random
 import ../cells { Cell, StringHandle, Value }
-import ../tests/plain
+import ../tests/calls { Summary }
+import ../tests/plain { plain_summary }
 
 const size = 10_000_000
 
@@ -37,15 +38,10 @@ fn time_sum(name: Str, range: [Cell], expected: Cell) {
   time(name, expected, () => cells.sum(range))
 }
 
-type Answers { sum: Cell, count: Cell, counta: Cell, minimum: Cell, maximum: Cell, average: Cell }
-
-fn time_summaries(name: Str, range: [Cell], expected: Answers) {
-  time_sum("SUM of {name}", range, expected.sum)
-  time("COUNT of {name}", expected.count, () => cells.count(range))
-  time("COUNTA of {name}", expected.counta, () => cells.counta(range))
-  time("MIN of {name}", expected.minimum, () => cells.minimum(range))
-  time("MAX of {name}", expected.maximum, () => cells.maximum(range))
-  time("AVERAGE of {name}", expected.average, () => cells.average(range))
+fn time_summaries(name: Str, range: [Cell], expected: fn(Summary) -> Value) {
+  for summary in Summary.all {
+    time("{summary.label} of {name}", Cell.pack(expected(summary)), () => summary.apply(range))
+  }
 }
 
 // Returns the range as it was loaded again.
@@ -108,27 +104,19 @@ fn summarize_mixed_cells() {
   })
 
   loaded = time_saving("mixed cells with gaps", values.map(value => Cell.pack(value)))
-  time_summaries("mixed cells with gaps", loaded, Answers {
-    sum: Cell.pack(plain.plain_sum(values)),
-    count: Cell.pack(plain.plain_count(values)),
-    counta: Cell.pack(plain.plain_counta(values)),
-    minimum: Cell.pack(plain.plain_minimum(values)),
-    maximum: Cell.pack(plain.plain_maximum(values)),
-    average: Cell.pack(plain.plain_average(values)),
-  })
+  time_summaries("mixed cells with gaps", loaded, summary => plain_summary(summary, values))
 }
 
 // Every value here is a new maximum.
 fn summarize_odd_positions() {
   range = List.filled_by(size, i => if i % 2 == 0 { Cell.blank() } else { Cell.from_integer(i) })
   loaded = time_saving("odd positions", range)
-  time_summaries("odd positions", loaded, Answers {
-    sum: Cell.from_integer(25_000_000_000_000),
-    count: Cell.from_integer(5_000_000),
-    counta: Cell.from_integer(5_000_000),
-    minimum: Cell.from_integer(1),
-    maximum: Cell.from_integer(9_999_999),
-    average: Cell.from_number(5_000_000.0),
+  time_summaries("odd positions", loaded, summary => match summary {
+    :sum => :integer(25_000_000_000_000)
+    :count | :counta => :integer(5_000_000)
+    :minimum => :integer(1)
+    :maximum => :integer(9_999_999)
+    :average => :number(5_000_000.0)
   })
 }
 

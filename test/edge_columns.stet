@@ -6,8 +6,8 @@
 
 import random
 import ../cells { Cell, Integer, Value, max_integer }
-import ../tests/calls { Operator, fill_column }
-import ../tests/plain { edge_bits, edge_values, plain_answer, plain_sum }
+import ../tests/calls { Operator, Summary, fill_column }
+import ../tests/plain { edge_bits, edge_values, plain_answer, plain_summary }
 
 // No vector holds more cells than this.
 const widest_vector = 8
@@ -111,16 +111,17 @@ fn check_loading() {
   }
 }
 
-fn check_sum(values: [Value]) {
-  total = cells.sum(values.map(value => Cell.pack(value)))
-  expected = Cell.pack(plain_sum(values))
-  if total != expected {
-    panic("{values.size} cells came to {bits_of(total)}, and not {bits_of(expected)}")
+fn check_summary(summary: Summary, values: [Value]) {
+  answer = summary.apply(values.map(value => Cell.pack(value)))
+  expected = Cell.pack(plain_summary(summary, values))
+  if answer != expected {
+    call = "{summary.label} of {values.size} cells"
+    panic("{call} was {bits_of(answer)}, and not {bits_of(expected)}")
   }
 }
 
 // Each of the first three columns is summed by a different loop. The rest are those with gaps.
-fn columns_to_sum(size: Size) -> List<List<Value>> {
+fn sample_columns(size: Size) -> List<List<Value>> {
   prices = List.filled_by(size, row => Value.number(0.1 * F64(row + 1)))
   widest = List.filled_by(size, row => Value.integer(Integer(max_integer - row)))
   mixed = List.filled_by(size, row => [Value.string(1), prices[row], widest[row]][row % 3])
@@ -131,38 +132,26 @@ fn columns_to_sum(size: Size) -> List<List<Value>> {
 
 // Puts each pair of edge values side by side, starting at each of the rows.
 fn check_sums(size: Size, rows: [Int]) {
-  for column in columns_to_sum(size) {
+  for column in sample_columns(size) {
     for row in rows {
       var values = copy column
       for (first, second) in edge_pairs() {
         values[row] = first
         values[row + 1] = second
-        check_sum(values)
+        check_summary(:sum, values)
       }
     }
   }
 }
 
-fn check_summary(name: Str, values: [Value], answer: Cell, plain_value: Value) {
-  expected = Cell.pack(plain_value)
-  if answer != expected {
-    panic("{name} of {values.size} cells was {bits_of(answer)}, and not {bits_of(expected)}")
-  }
-}
-
 // Puts each edge value in every row of each column.
 fn check_summaries(size: Size) {
-  for column in columns_to_sum(size) {
+  for column in sample_columns(size) {
     for row in 0..size {
       var values = copy column
       for edge in edge_values() {
         values[row] = edge
-        range = values.map(value => Cell.pack(value))
-        check_summary("COUNT", values, cells.count(range), plain.plain_count(values))
-        check_summary("COUNTA", values, cells.counta(range), plain.plain_counta(values))
-        check_summary("MIN", values, cells.minimum(range), plain.plain_minimum(values))
-        check_summary("MAX", values, cells.maximum(range), plain.plain_maximum(values))
-        check_summary("AVERAGE", values, cells.average(range), plain.plain_average(values))
+        for summary in Summary.all { check_summary(summary, values) }
       }
     }
   }

@@ -26,3 +26,24 @@ pub fn fill_column(edit out: [Cell], operator: Operator, left: [Cell], right: [C
     :negate => for row in 0..out.size { out[row] = left[row].negate() }
   }
 }
+
+// The calls that make one cell from a range: the sum, and the five other summaries.
+pub table Summary | label: Str {
+  sum             | "SUM"
+  count           | "COUNT"
+  counta          | "COUNTA"
+  minimum         | "MIN"
+  maximum         | "MAX"
+  average         | "AVERAGE"
+}
+
+pub fn Summary.apply(self, range: [Cell]) -> Cell {
+  match self {
+    :sum => cells.sum(range)
+    :count => cells.count(range)
+    :counta => cells.counta(range)
+    :minimum => cells.minimum(range)
+    :maximum => cells.maximum(range)
+    :average => cells.average(range)
+  }
+}

@@ -2,7 +2,7 @@
 // scripts in test/ both use them.
 
 import ../cells { ErrorCode, Integer, StringHandle, Value }
-import ./calls { Operator }
+import ./calls { Operator, Summary }
 
 // The rules for mixing kinds, on unpacked values and with 128-bit integers.
 pub fn plain_answer(operator: Operator, left: Value, right: Value) -> Value {
@@ -52,6 +52,17 @@ fn plain_on_numbers(operator: Operator, x: F64, y: F64) -> Value {
   if answer.is_nan() { :error(:bad_number) } else { :number(answer) }
 }
 
+pub fn plain_summary(summary: Summary, values: [Value]) -> Value {
+  match summary {
+    :sum => plain_sum(values)
+    :count => plain_count(values)
+    :counta => plain_counta(values)
+    :minimum => plain_minimum(values)
+    :maximum => plain_maximum(values)
+    :average => plain_average(values)
+  }
+}
+
 // The rules of SUM, on unpacked values and one at a time.
 pub fn plain_sum(values: [Value]) -> Value {
   var numbers = List<F64>(), integers: i128 = 0
@@ -71,16 +82,16 @@ pub fn plain_sum(values: [Value]) -> Value {
   if total.is_nan() { :error(:bad_number) } else { :number(total) }
 }
 
-pub fn plain_count(values: [Value]) -> Value {
+fn plain_count(values: [Value]) -> Value {
   :integer(values.filter(value => value is :number(_) | :integer(_)).size)
 }
 
-pub fn plain_counta(values: [Value]) -> Value {
+fn plain_counta(values: [Value]) -> Value {
   :integer(values.filter(value => value is not :blank).size)
 }
 
-pub fn plain_minimum(values: [Value]) -> Value { plain_first_by(values, size => size) }
-pub fn plain_maximum(values: [Value]) -> Value { plain_first_by(values, size => -size) }
+fn plain_minimum(values: [Value]) -> Value { plain_first_by(values, size => size) }
+fn plain_maximum(values: [Value]) -> Value { plain_first_by(values, size => -size) }
 
 // The rules of MIN and MAX, by a stable sort.
 fn plain_first_by(values: [Value], key: fn(F64) -> F64) -> Value {
@@ -92,7 +103,7 @@ fn plain_first_by(values: [Value], key: fn(F64) -> F64) -> Value {
   sized.first()?.0 else :integer(0)
 }
 
-pub fn plain_average(values: [Value]) -> Value {
+fn plain_average(values: [Value]) -> Value {
   lowest = plain_size(plain_minimum(values)) else return plain_minimum(values)
   highest = plain_size(plain_maximum(values)) else return plain_maximum(values)
 

@@ -1,10 +1,9 @@
 import ../cells {
   Cell, ErrorCode, Value, average, count, counta, max_integer, maximum, minimum, sum,
 }
+import ./calls { Summary }
 import ./helpers { blank, boolean, error, integer, number, string }
-import ./plain {
-  edge_values, plain_average, plain_count, plain_counta, plain_maximum, plain_minimum,
-}
+import ./plain { edge_values, plain_summary }
 
 fn nan() -> Cell { number(F64.nan()) }
 
@@ -118,9 +117,7 @@ test "the order of large numbers decides whether their sum and average overflow"
   expect average(alternating) == number(0.0)
 }
 
-fn totals_of(range: [Cell]) -> [Cell; 6] {
-  [sum(range), count(range), counta(range), minimum(range), maximum(range), average(range)]
-}
+fn summaries_of(range: [Cell]) -> List<Cell> { Summary.all.map(summary => summary.apply(range)) }
 
 test "blanks never change the sum or a summary" (values: List<Value>, gaps: List<u8>) {
   keeps_errors = each(true, false)
@@ -130,17 +127,15 @@ test "blanks never change the sum or a summary" (values: List<Value>, gaps: List
 
   var range = copy filled
   for gap in gaps { range.insert(Int(gap) % (range.size + 1), blank()) }
-  expect totals_of(range) == totals_of(filled)
-  expect not totals_of(range).has(blank())
+  expect summaries_of(range) == summaries_of(filled)
+  expect not summaries_of(range).has(blank())
 }
 
 fn expect_plain_summaries(values: [Value]) {
   range = values.map(value => Cell.pack(value))
-  expect count(range) == Cell.pack(plain_count(values))
-  expect counta(range) == Cell.pack(plain_counta(values))
-  expect minimum(range) == Cell.pack(plain_minimum(values))
-  expect maximum(range) == Cell.pack(plain_maximum(values))
-  expect average(range) == Cell.pack(plain_average(values))
+  for summary in Summary.all {
+    expect summary.apply(range) == Cell.pack(plain_summary(summary, values))
+  }
 }
 
 test "any range gives the plain version's summaries, with its errors and without" (
