@@ -8,6 +8,7 @@ import random
 import ../cells { Cell, Integer, Value, max_integer }
 import ../tests/calls { Operator, Summary, fill_column }
 import ../tests/plain { edge_bits, edge_values, plain_answer, plain_summary }
+import ./checks { bits_of, check, check_cell }
 
 // No vector holds more cells than this.
 const widest_vector = 8
@@ -21,17 +22,12 @@ fn check_columns(pairs: [Pair]) {
   for operator in Operator.all {
     fill_column(edit out, operator, left, right)
     for row, (a, b) in pairs {
-      expected = Cell.pack(plain_answer(operator, a, b))
-      if out[row] != expected {
-        call = "{operator.name} of {bits_of(left[row])} and {bits_of(right[row])}"
-        panic("{call} gave {bits_of(out[row])} in row {row}, and not {bits_of(expected)}")
-      }
+      check_cell(out[row], Cell.pack(plain_answer(operator, a, b)), () => {
+        "{operator.name} of {bits_of(left[row])} and {bits_of(right[row])} in row {row}"
+      })
     }
   }
 }
-
-// The printed form wouldn't tell 0.0 from -0.0, or an integer from a number.
-fn bits_of(cell: Cell) -> Text { cell.bits.hex(16) }
 
 // Gives each pair to every lane, and to the scalar code that finishes a column.
 fn check_arithmetic(pairs: [Pair]) {
@@ -85,9 +81,9 @@ fn check_doubles() {
     fill_from_doubles(edit out, column)
     for row, bits in column {
       is_nan = bits & 0x7fff_ffff_ffff_ffff > 0x7ff0_0000_0000_0000
-      if out[row].bits != if is_nan { 0x7ff8_0000_0000_0000 } else { bits } {
-        panic("the double {bits.hex(16)} was stored as {bits_of(out[row])}")
-      }
+      check(out[row].bits == if is_nan { 0x7ff8_0000_0000_0000 } else { bits }, () => {
+        "the double {bits.hex(16)} was stored as {bits_of(out[row])}"
+      })
     }
   }
 }
@@ -101,12 +97,12 @@ fn check_loading() {
       file = List.filled(header_size, u8(0xff)) + column.flat_map(bits => bits.le_bytes())
       loaded = cells.load(file[header_size..])
       for row, bits in column {
-        if loaded[row] != expected[row] { panic("{bits.hex(16)} loaded as {bits_of(loaded[row])}") }
+        check_cell(loaded[row], expected[row], () => "loading {bits.hex(16)}")
       }
 
-      if cells.save(loaded) != expected.flat_map(cell => cell.bits.le_bytes()) {
-        panic("{loaded.size} cells were saved as the wrong bytes")
-      }
+      check(cells.save(loaded) == expected.flat_map(cell => cell.bits.le_bytes()), () => {
+        "{loaded.size} cells were saved as the wrong bytes"
+      })
     }
   }
 }
@@ -114,10 +110,7 @@ fn check_loading() {
 fn check_summary(summary: Summary, values: [Value]) {
   answer = summary.apply(values.map(value => Cell.pack(value)))
   expected = Cell.pack(plain_summary(summary, values))
-  if answer != expected {
-    call = "{summary.label} of {values.size} cells"
-    panic("{call} was {bits_of(answer)}, and not {bits_of(expected)}")
-  }
+  check_cell(answer, expected, () => "{summary.label} of {values.size} cells")
 }
 
 // Each of the first three columns is summed by a different loop. The rest are those with gaps.
@@ -172,9 +165,7 @@ fn check_wide_total(significand: Int, spacing: Int, past_midway: Int) {
   nearest = F64(significand + Int(rounds_up)) * F64(spacing)
   for sign in [1, -1] {
     answer = cells.sum(integers_totaling(total * sign))
-    if answer != Cell.from_number(nearest * F64(sign)) {
-      panic("a total of {total * sign} came to {bits_of(answer)}, which isn't the nearest double")
-    }
+    check_cell(answer, Cell.from_number(nearest * F64(sign)), () => "a total of {total * sign}")
   }
 }
 

@@ -99,6 +99,17 @@ test "long mixed ranges give the plain version's sum, to the last bit" {
   }))
 }
 
+// Puts each edge value at each place in the column, one at a time.
+fn expect_odd_cells_noticed(column: [Value]) {
+  for at in 0..column.size {
+    var values = copy column
+    for odd in edge_values() {
+      values[at] = odd
+      expect_plain_sum(values)
+    }
+  }
+}
+
 test "an odd cell is noticed at any place among numbers or integers" {
   size = each(1, 2, 3, 4, 5, 6, 7, 8, 9, 13)
   are_numbers = each(true, false)
@@ -109,26 +120,14 @@ test "an odd cell is noticed at any place among numbers or integers" {
   })
 
   expect_plain_sum(column)
-  for at in 0..size {
-    var values = copy column
-    for odd in edge_values() {
-      values[at] = odd
-      expect_plain_sum(values)
-    }
-  }
+  expect_odd_cells_noticed(column)
 }
 
 test "an odd cell is noticed at any place among blanks, with integers or without" {
   size = each(4, 5, 8, 9, 13)
   spacing = each(2, 5, 100)
   column = List.filled_by(size, i => if i % spacing == 1 { Value.integer(i - 5) } else { :blank })
-  for at in 0..size {
-    var values = copy column
-    for odd in edge_values() {
-      values[at] = odd
-      expect_plain_sum(values)
-    }
-  }
+  expect_odd_cells_noticed(column)
 }
 
 test "any numbers alone, or integers alone, give the plain version's sum" (
