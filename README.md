@@ -150,8 +150,8 @@ server, where they vary by a fifth or more between runs.
 Its memory peaks at 471 MiB, of which the cells themselves are 458 MiB. Arithmetic, the sum and the
 summaries allocate nothing, and start no threads.
 
-bench/ten_million.stet times these on ten million cells of mixed kinds in random order, of which a fifth
-are blank: `stet build bench/ten_million.stet -o tmp/ten_million && tmp/ten_million`.
+test/timed/ten_million.stet times these on ten million cells of mixed kinds in random order, of which a fifth
+are blank: `stet build test/timed/ten_million.stet -o tmp/ten_million && tmp/ten_million`.
 
 | SUM | COUNT | COUNTA | MIN | MAX | AVERAGE | `save` | `load` |
 |-|-|-|-|-|-|-|-|
@@ -225,7 +225,7 @@ calls stand alone or in a `pub proof fn`. The lemmas are in proofs/.
 - That a cell takes eight bytes, that each kind keeps its bits, and how it prints, including each error's label.
 - That a caller's loop down a column becomes vector code for AVX2, in each of the five operations.
 - That a long formula fills a column in at most twice the time that its operations take one at a time,
-  with the same answers. bench/long_formulas.stet tries all 125 chains of three operations, and one each
+  with the same answers. test/timed/long_formulas.stet tries all 125 chains of three operations, and one each
   of four, five and six, on integers, numbers and mixed cells.
 - That the sum, each summary, `save` and `load` take under a second on ten million cells. No test checks
   the other times under Speed.

@@ -225,7 +225,7 @@ inline fn Cell.biased_bits(self) -> u64 {
 // A whole cell is an integer, or a blank, which stands for 0.
 //
 // The spelling matters. With `>` or `>=`, some columns of three or more operations fell back to
-// scalar code and took three times as long, which bench/long_formulas.stet catches. With
+// scalar code and took three times as long, which test/timed/long_formulas.stet catches. With
 // `is_below`, scalar code branched on the kind.
 inline fn Cell.is_whole(self) -> Bool { ~@bits < ~(blank_bits - 1) }
 

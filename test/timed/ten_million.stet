@@ -2,9 +2,9 @@
 // test/optimized.sh runs it.
 
 import random
-import ../cells { Cell, StringHandle, Value }
-import ../tests/calls { Summary }
-import ../tests/plain { plain_summary }
+import ../../cells { Cell, StringHandle, Value }
+import ../../tests/calls { Summary }
+import ../../tests/plain { plain_summary }
 
 const size = 10_000_000
 
