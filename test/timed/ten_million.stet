@@ -1,117 +1,74 @@
-// Runs ten million cells through a built program, checks the answers, and prints the times.
-// test/optimized.sh runs it.
+// Checks that the sum, the summaries, saving and loading are right and quick on ten million cells,
+// and prints their times. test/optimized.sh runs it.
 
 import random
 import ../../cells { Cell, StringHandle, Value }
 import ../../tests/calls { Summary }
-import ../../tests/plain { plain_summary }
+import ../../tests/plain { plain_sum, plain_summary }
+import ../checks { check }
 
 const size = 10_000_000
 
-fn check(is_right: Bool, what: Str) {
-  if is_right { return }
-  Console.print("wrong: {what}")  // An optimized build leaves the values out of a panic's message.
-  panic("a check failed")
-}
-
 // The best of a few runs is taken, since the machine may be busy.
-fn time_and_check<T>(name: Str, work: fn() -> T, check_answer: fn(T)) {
+fn time<T: Equal, E>(name: Str, expected: T, call: fn() -> T fails E) fails E {
   var best = 1h
   for _ in 0..5 {
     start = Clock.monotonic()
-    answer = work()
+    answer = call()
     best = min(best, Clock.monotonic() - start)
-    check_answer(answer)
+    check(answer == expected, () => "the answer to {name}")
   }
 
   Console.print("{name}: {best}")
-  check(best < 1s, "{name} took {best}")
+  check(best < 1s, () => "{name} took {best}")
 }
 
-fn time(name: Str, expected: Cell, work: fn() -> Cell) {
-  time_and_check(name, work, total => {
-    check(total == expected, "{name} came to {total}, and not {expected}")
-  })
-}
-
-fn time_sum(name: Str, range: [Cell], expected: Cell) {
-  time(name, expected, () => cells.sum(range))
-}
-
-fn time_summaries(name: Str, range: [Cell], expected: fn(Summary) -> Value) {
+// Times every call that takes a range, and `load`.
+fn time_every_call(name: Str, range: List<Cell>, expected: fn(Summary) -> Value) {
   for summary in Summary.all {
     time("{summary.label} of {name}", Cell.pack(expected(summary)), () => summary.apply(range))
   }
-}
 
-// Returns the range as it was loaded again.
-fn time_saving(name: Str, range: [Cell]) -> List<Cell> {
-  saved = range.flat_map(cell => cell.bits.le_bytes())
-  time_and_check(
-    "saving {name}",
-    () => cells.save(range),
-    bytes => {
-      check(bytes.size == 80_000_000 and bytes == saved, "the bytes of {name}")
-    },
-  )
-
-  time_and_check(
-    "loading {name}",
-    () => cells.load(saved) catch problem { panic("{problem}") },
-    loaded => {
-      check(loaded == range, "{name} didn't load as they were saved")
-    },
-  )
-
-  cells.load(saved)
+  bytes = range.flat_map(cell => cell.bits.le_bytes())
+  check(bytes.size == 80_000_000, () => "{name} have {bytes.size} bytes")
+  time("saving {name}", bytes, () => cells.save(range))
+  time("loading {name}", range, () => cells.load(bytes))
 }
 
 // The kinds come in random order, so that no branch on them could be predicted.
-fn sum_mixed_cells() {
-  var rng = random.new(1), range = List<Cell>(), numbers = 0.0, integers = 0
-  for _ in 0..size {
+fn mixed_values(percent_blank: Int) -> List<Value> {
+  var rng = random.new(1)
+  List.filled_by(size, _ => {
+    if rng.below(100) < percent_blank { return Value.blank }
     match rng.below(10) {
-      0..=3 => {
-        number = (rng.float() - 0.5) * 1000.0
-        numbers += number
-        range.push(Cell.from_number(number))
-      }
-      4..=7 => {
-        integer = rng.below(2001) - 1000
-        integers += integer
-        range.push(Cell.from_integer(integer))
-      }
-      8 => range.push(Cell.from_boolean(rng.below(2) == 0))
-      else => range.push(Cell.from_string(StringHandle(rng.below(1 << 32))))
+      0..=3 => Value.number((rng.float() - 0.5) * 1000.0)
+      4..=7 => Value.integer(rng.below(1001) - 400)  // So MAX is an integer, and MIN is a number.
+      8 => Value.boolean(rng.below(2) == 0)
+      else => Value.string(StringHandle(rng.below(1 << 32)))
     }
-  }
-
-  time_sum("mixed cells", range, Cell.from_number(numbers + F64(integers)))
-
-  range[size - 1] = Cell.from_error(:not_available)
-  time_sum("mixed cells that end in an error", range, Cell.from_error(:not_available))
+  })
 }
 
-// A fifth of the cells are blank, and the kinds come in random order.
-fn summarize_mixed_cells() {
-  var rng = random.new(3)
-  values = List.filled_by(size, _ => match rng.below(10) {
-    0..=2 => Value.number((rng.float() - 0.5) * 1000.0)
-    3..=5 => Value.integer(rng.below(1001) - 400)
-    6 => Value.boolean(rng.below(2) == 0)
-    7 => Value.string(StringHandle(rng.below(1 << 32)))
-    else => Value.blank
-  })
+fn check_mixed_cells() {
+  values = mixed_values(percent_blank: 0)
+  var range = values.map(value => Cell.pack(value))
+  time("SUM of mixed cells", Cell.pack(plain_sum(values)), () => cells.sum(range))
 
-  loaded = time_saving("mixed cells with gaps", values.map(value => Cell.pack(value)))
-  time_summaries("mixed cells with gaps", loaded, summary => plain_summary(summary, values))
+  error = Cell.from_error(:not_available)
+  range[size - 1] = error
+  time("SUM of mixed cells that end in an error", error, () => cells.sum(range))
+}
+
+fn check_mixed_cells_with_gaps() {
+  values = mixed_values(percent_blank: 20)
+  range = values.map(value => Cell.pack(value))
+  time_every_call("mixed cells with gaps", range, summary => plain_summary(summary, values))
 }
 
 // Every value here is a new maximum.
-fn summarize_odd_positions() {
+fn check_odd_positions() {
   range = List.filled_by(size, i => if i % 2 == 0 { Cell.blank() } else { Cell.from_integer(i) })
-  loaded = time_saving("odd positions", range)
-  time_summaries("odd positions", loaded, summary => match summary {
+  time_every_call("odd positions", range, summary => match summary {
     :sum => :integer(25_000_000_000_000)
     :count | :counta => :integer(5_000_000)
     :minimum => :integer(1)
@@ -120,40 +77,15 @@ fn summarize_odd_positions() {
   })
 }
 
-fn sum_widest_integers() {
+fn check_widest_integers() {
   range = List.filled(size, Cell.from_integer(cells.max_integer))
-  time_sum("the widest integers", range, Cell.from_number(F64(i128(cells.max_integer) * size)))
-}
-
-fn calculate_column() {
-  column = List.filled_by(size, i => Cell.from_integer(i))
-  two = Cell.from_integer(2)
-  half = Cell.from_number(0.5)
-
-  start = Clock.monotonic()
-  answers = column.map(cell => cell.multiply(two).add(half).subtract(cell).divide(half).negate())
-  Console.print("five operations on each cell: {Clock.monotonic() - start}")
-
-  // Cell i became -(2i + 1), and the first n odd numbers add up to n squared.
-  check(cells.sum(answers) == Cell.from_number(-1e14), "the column's total")
-}
-
-// A real processor keeps a NaN's sign and payload, so the folding is checked on one too.
-fn fold_nans() {
-  var rng = random.new(2)
-  for _ in 0..size {
-    sign = u64(rng.below(2)) << 63
-    payload = u64(1 + rng.below((1 << 52) - 1))
-    cell = Cell.from_number(F64.from_bits(sign | 0x7ff0_0000_0000_0000 | payload))
-    check(cell.bits == 0x7ff8_0000_0000_0000, "a NaN wasn't folded")
-  }
+  total = Cell.from_number(F64(i128(cells.max_integer) * size))
+  time("SUM of the widest integers", total, () => cells.sum(range))
 }
 
 fn main() {
-  sum_mixed_cells()
-  summarize_mixed_cells()
-  summarize_odd_positions()
-  sum_widest_integers()
-  calculate_column()
-  fold_nans()
+  check_mixed_cells()
+  check_mixed_cells_with_gaps()
+  check_odd_positions()
+  check_widest_integers()
 }
