@@ -6,33 +6,35 @@ import ../../cells { Cell, StringHandle, Value }
 import ../../tests/calls { Summary }
 import ../../tests/plain { plain_sum, plain_summary }
 import ../checks { check }
+import ./time_limit { check_call }
 
 const size = 10_000_000
 
-// The best of a few runs is taken, since the machine may be busy.
-fn time<T: Equal, E>(name: Str, expected: T, call: fn() -> T fails E) fails E {
-  var best = 1h
-  for _ in 0..5 {
-    start = Clock.monotonic()
-    answer = call()
-    best = min(best, Clock.monotonic() - start)
-    check(answer == expected, () => "the answer to {name}")
-  }
-
-  Console.print("{name}: {best}")
-  check(best < 1s, () => "{name} took {best}")
+// The limits are in the yardsticks of time_limit.stet. Beside each is what the call usually takes
+// on mixed cells. So a sum fails once it's about five times slower, and AVERAGE before it's twice
+// as slow.
+table limit_for(summary: Summary) -> F64 {
+  :sum                 => 2.75  // 0.55
+  :count or :counta    => 5.0   // 0.6 and 0.45
+  :minimum or :maximum => 9.0   // 1.9
+  :average             => 9.0   // 5.0
 }
 
-// Times every call that takes a range, and `load`.
-fn time_every_call(name: Str, range: List<Cell>, expected: fn(Summary) -> Value) {
-  for summary in Summary.all {
-    time("{summary.label} of {name}", Cell.pack(expected(summary)), () => summary.apply(range))
-  }
+const saving_limit = 9.0   // 1.1
+const loading_limit = 9.0  // 1.5
+
+fn check_every_call(name: Str, range: List<Cell>, answer_to: fn(Summary) -> Value) {
+  for summary in Summary.all { check_summary(summary, name, range, answer_to(summary)) }
 
   bytes = range.flat_map(cell => cell.bits.le_bytes())
   check(bytes.size == 80_000_000, () => "{name} have {bytes.size} bytes")
-  time("saving {name}", bytes, () => cells.save(range))
-  time("loading {name}", range, () => cells.load(bytes))
+  check_call("saving {name}", range, saving_limit, bytes, () => cells.save(range))
+  check_call("loading {name}", range, loading_limit, range, () => cells.load(bytes))
+}
+
+fn check_summary(summary: Summary, name: Str, range: [Cell], expected: Value) {
+  label = "{summary.label} of {name}"
+  check_call(label, range, limit_for(summary), Cell.pack(expected), () => summary.apply(range))
 }
 
 // The kinds come in random order, so that no branch on them could be predicted.
@@ -52,23 +54,22 @@ fn mixed_values(percent_blank: Int) -> List<Value> {
 fn check_mixed_cells() {
   values = mixed_values(percent_blank: 0)
   var range = values.map(value => Cell.pack(value))
-  time("SUM of mixed cells", Cell.pack(plain_sum(values)), () => cells.sum(range))
+  check_summary(:sum, "mixed cells", range, plain_sum(values))
 
-  error = Cell.from_error(:not_available)
-  range[size - 1] = error
-  time("SUM of mixed cells that end in an error", error, () => cells.sum(range))
+  range[size - 1] = Cell.from_error(:not_available)
+  check_summary(:sum, "mixed cells that end in an error", range, :error(:not_available))
 }
 
 fn check_mixed_cells_with_gaps() {
   values = mixed_values(percent_blank: 20)
   range = values.map(value => Cell.pack(value))
-  time_every_call("mixed cells with gaps", range, summary => plain_summary(summary, values))
+  check_every_call("mixed cells with gaps", range, summary => plain_summary(summary, values))
 }
 
 // Every value here is a new maximum.
 fn check_odd_positions() {
   range = List.filled_by(size, i => if i % 2 == 0 { Cell.blank() } else { Cell.from_integer(i) })
-  time_every_call("odd positions", range, summary => match summary {
+  check_every_call("odd positions", range, summary => match summary {
     :sum => :integer(25_000_000_000_000)
     :count | :counta => :integer(5_000_000)
     :minimum => :integer(1)
@@ -79,8 +80,7 @@ fn check_odd_positions() {
 
 fn check_widest_integers() {
   range = List.filled(size, Cell.from_integer(cells.max_integer))
-  total = Cell.from_number(F64(i128(cells.max_integer) * size))
-  time("SUM of the widest integers", total, () => cells.sum(range))
+  check_summary(:sum, "the widest integers", range, :number(F64(i128(cells.max_integer) * size)))
 }
 
 fn main() {
