@@ -39,7 +39,7 @@ Build and run it with `stet build demo/main.stet -o tmp/demo && tmp/demo`.
 
 Each check is one comparison, after a mask for a boolean, a string or an error. An `as_` method returns
 none for any other kind. `kind()` names the kind, `unpack()` gives a `Value` to match on, and
-`Cell.pack` undoes that. `bits` is the raw u64, whose layout is at the top of cells.stet.
+`Cell.pack` undoes that. `bits` is the raw u64, whose layout is at the top of layout.stet.
 
 Only `from_integer` and `cells.load` fail in a way that you can catch. `Value.integer(n)` and
 `StringHandle(n)` panic in your code if `n` is out of range, so check outside input first, as with

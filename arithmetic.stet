@@ -222,22 +222,6 @@ inline fn Cell.biased_bits(self) -> u64 {
   @bits & ~bits_if(@is_whole(), exponent_flip)
 }
 
-// A whole cell is an integer, or a blank, which stands for 0.
-//
-// The spelling matters. With `>` or `>=`, some columns of three or more operations fell back to
-// scalar code and took three times as long, which test/timed/long_formulas.stet catches. With
-// `is_below`, scalar code branched on the kind.
-inline fn Cell.is_whole(self) -> Bool { ~@bits < ~(blank_bits - 1) }
-
-spec fn Cell.as_whole(self) -> Integer? {
-  if @is_blank() { 0 } else { @as_integer() }
-}
-
-// In vector code, a choice with zero is one AND, which is cheaper than a choice of two values.
-inline fn bits_if(condition: Bool, bits: u64) -> u64 {
-  if condition { bits } else { 0 }
-}
-
 inline fn number_or_error(left: Cell, right: Cell, answer: F64) -> Cell {
   claim if answer.is_nan() { passes_errors_along(left, right, result) }
   claim if answer.is_nan() { refuses_strings(left, right, result) }

@@ -1,22 +1,12 @@
 // A spreadsheet cell in eight bytes.
 //
-// A double is stored as its own bits. The other kinds use the patterns of NaNs whose sign bit is
-// set, which are above every double when they're read as a u64:
-//
-//     0000_0000_0000_0000 to fff0_0000_0000_0000   a number. The only NaN is 7ff8_0000_0000_0000
-//     fff1_0000_0000_000b                          a boolean b
-//     fff2_0000_hhhh_hhhh                          a string handle h
-//     fff3_0000_0000_000c                          an error code c
-//     fff4_0000_0000_0000                          the blank
-//     fff8_0000_0000_0001 to ffff_ffff_ffff_ffff   an integer n, as fffc_0000_0000_0000 + n
-//
-// So checking a kind takes one comparison, after a mask for the three that have a tag.
-//
-// The blank is the integer 0 with one bit cleared, and only integers are above it. That's what lets
-// arithmetic and `sum` take it for 0 at almost no cost, so a new kind's bits belong below it.
+// This file makes, checks and unpacks a cell. layout.stet says which bits stand for each kind, and
+// what to change when you add one.
 
 pub module
 
+part layout
+part vectors
 part rules
 part arithmetic
 part sum
@@ -33,15 +23,6 @@ must not panic
 // negated, and so that fff8_0000_0000_0000, the NaN that x86 makes by itself, means nothing.
 pub const max_integer = (1 << 50) - 1
 pub const min_integer = -max_integer
-
-const last_number_bits: u64 = 0xfff0_0000_0000_0000  // This is negative infinity.
-const tag_mask: u64 = 0xffff_0000_0000_0000
-const boolean_tag: u64 = 0xfff1_0000_0000_0000
-const string_tag: u64 = 0xfff2_0000_0000_0000
-const error_tag: u64 = 0xfff3_0000_0000_0000
-const blank_bits: u64 = 0xfff4_0000_0000_0000
-const first_integer_bits: u64 = 0xfff8_0000_0000_0001
-const zero_integer_bits: u64 = 0xfffc_0000_0000_0000
 
 // An integer that fits in a cell.
 pub type Integer = Int where min_integer <= it <= max_integer
@@ -84,15 +65,6 @@ TooWide is Shown {
 // itself, 0.0 differs from -0.0, and the integer 1 differs from the number 1.0.
 pub type Cell { pub readonly bits: u64 }
   claim is_in_layout(@bits)
-
-spec fn is_in_layout(bits: u64) -> Bool {
-  (bits <= last_number_bits and F64.from_bits(bits).bits() == bits)
-    or boolean_tag <= bits <= boolean_tag + 1
-    or string_tag <= bits <= string_tag + u32.max_value()
-    or error_tag <= bits < error_tag + u64(ErrorCode.all.size)
-    or bits == blank_bits
-    or bits >= first_integer_bits
-}
 
 // Every cell passes exactly one of the six checks.
 claim every cell: Cell {

@@ -15,9 +15,6 @@ const lanes = 4
 // since the next subtotal is likely to be there.
 const prefetch_distance = 1024
 
-// Only an integer has all of these bits set.
-const integer_tag: u64 = 0xfff8_0000_0000_0000
-
 // The bits of neighboring cells.
 type Row = [u64; lanes]
 
@@ -61,7 +58,7 @@ inline fn sum_block(block: [Cell], numbers_before: F64) -> BlockSum {
 
     proof row_adds_on(block, at, numbers_before)
     row = row_at(block, at)
-    if first_lane(row, bits => is_below(bits, blank_bits)) is not none { break }
+    if first_lane(row, lane_is_below_blank) is not none { break }
     totals.add_integers(row)
     at += lanes
   }
@@ -114,7 +111,7 @@ inline fn sum_few(block: [Cell], numbers_before: F64) -> BlockSum {
 // lie.
 type Totals { numbers: F64, integers: Row = [0; lanes], saw_number: Row = [0; lanes] }
 
-// Setting the tag's bits turns a blank into the integer 0.
+// Adds a row that has only integers and blanks.
 inline fn Totals.add_integers(edit self, row: Row) {
   proved require every k in 0..lanes { row[k] == blank_bits or row[k] >= first_integer_bits }
   proved require has_room(@integers)
@@ -123,7 +120,7 @@ inline fn Totals.add_integers(edit self, row: Row) {
   }
 
   for k in 0..lanes {
-    @integers[k] = @integers[k] +% ((row[k] | integer_tag) -% zero_integer_bits)
+    @integers[k] = @integers[k] +% (blank_to_zero(row[k]) -% zero_integer_bits)
   }
 }
 
@@ -140,8 +137,8 @@ inline fn Totals.add_mixed(edit self, row: Row) {
 
   var numbers = [0.0; lanes]
   for k in 0..lanes {
-    is_number = is_below(row[k], boolean_tag)
-    is_integer = is_below(integer_tag, row[k])
+    is_number = lane_is_number(row[k])
+    is_integer = lane_is_integer(row[k])
     numbers[k] = F64.from_bits(bits_if(is_number, row[k]))
     @integers[k] = @integers[k] +% bits_if(is_integer, row[k] -% zero_integer_bits)
     @saw_number[k] |= bits_if(is_number, u64.max_value())
@@ -190,7 +187,7 @@ inline fn last_row(block: [Cell], at: Size) -> Row {
   row
 }
 
-inline fn error_lane(row: Row) -> Int? { first_lane(row, bits => bits & tag_mask == error_tag) }
+inline fn error_lane(row: Row) -> Int? { first_lane(row, lane_is_error) }
 
 inline fn first_lane(row: Row, matches: fn(u64) -> Bool) -> Int? {
   claim if result is some(first) { 0 <= first < lanes and matches(row[first]) }
@@ -213,11 +210,4 @@ inline fn integer_total(totals: Row) -> Int {
   var total: u64 = 0
   for k in 0..lanes { total = total +% totals[k] }
   Int.wrap(total)
-}
-
-// This is `a < b` as a signed comparison, which is the only kind that AVX2 has.
-inline fn is_below(a: u64, b: u64) -> Bool {
-  claim result == (a < b)
-
-  Int.wrap(a ^ (1 << 63)) < Int.wrap(b ^ (1 << 63))
 }

@@ -61,7 +61,10 @@ spec fn any_is_set(flags: Row) -> Bool {
 }
 
 spec fn has_number_lane(row: Row) -> Bool {
-  row[0] < boolean_tag or row[1] < boolean_tag or row[2] < boolean_tag or row[3] < boolean_tag
+  row[0] <= last_number_bits
+    or row[1] <= last_number_bits
+    or row[2] <= last_number_bits
+    or row[3] <= last_number_bits
 }
 
 spec fn bits_at(block: [Cell], at: Int) -> Row {
@@ -79,7 +82,7 @@ spec fn is_last_row(row: Row, block: [Cell], at: Int) -> Bool {
 
 // What the cell with these bits adds to the numbers' total.
 spec fn number_in(bits: u64) -> F64 {
-  if bits < boolean_tag { F64.from_bits(bits) } else { 0.0 }
+  if bits <= last_number_bits { F64.from_bits(bits) } else { 0.0 }
 }
 
 spec fn plus_numbers_in(total: F64, row: Row) -> F64 {
@@ -119,7 +122,8 @@ proof fn cell_adds_on(range: [Cell], at: Int, start: F64) {
   )
   claim sum_of_integers(range[..at + 1])
     == sum_of_integers(range[..at]) + integer_in(range[at].bits)
-  claim has_a_number(range[..at + 1]) == (has_a_number(range[..at]) or range[at].bits < boolean_tag)
+  claim has_a_number(range[..at + 1])
+    == (has_a_number(range[..at]) or range[at].bits <= last_number_bits)
 
   numbers_alone_count(range[..at], start)
 }
