@@ -29,7 +29,7 @@ const integer_bias = F64.from_bits(integer_bias_bits)
 pub inline fn Cell.add(self, other: Cell) -> Cell {
   claim passes_errors_along(self, other, result)
   claim refuses_strings(self, other, result)
-  claim if @whole_value() is some(a) and other.whole_value() is some(b) {
+  claim if @operand_integer() is some(a) and other.operand_integer() is some(b) {
     is_uncut(result, a + b, nearest: F64(a + b))
   }
 
@@ -40,17 +40,17 @@ pub inline fn Cell.add(self, other: Cell) -> Cell {
   claim is_fit_to_show(result)
   claim never allocates
 
-  prove if @whole_value() is some(a) and other.whole_value() is some(b) {
+  prove if @operand_integer() is some(a) and other.operand_integer() is some(b) {
     a + b == 0 or identical(F64(a) + F64(b), F64(a + b))
   }
 
-  combine(self, other, sum_bits, (x, y) => x + y)
+  combine(self, other, add_bits, (x, y) => x + y)
 }
 
 pub inline fn Cell.subtract(self, other: Cell) -> Cell {
   claim passes_errors_along(self, other, result)
   claim refuses_strings(self, other, result)
-  claim if @whole_value() is some(a) and other.whole_value() is some(b) {
+  claim if @operand_integer() is some(a) and other.operand_integer() is some(b) {
     is_uncut(result, a - b, nearest: F64(a - b))
   }
 
@@ -61,11 +61,11 @@ pub inline fn Cell.subtract(self, other: Cell) -> Cell {
   claim is_fit_to_show(result)
   claim never allocates
 
-  prove if @whole_value() is some(a) and other.whole_value() is some(b) {
+  prove if @operand_integer() is some(a) and other.operand_integer() is some(b) {
     a - b == 0 or identical(F64(a) - F64(b), F64(a - b))
   }
 
-  combine(self, other, difference_bits, (x, y) => x - y)
+  combine(self, other, subtract_bits, (x, y) => x - y)
 }
 
 pub inline fn Cell.multiply(self, other: Cell) -> Cell {
@@ -73,7 +73,7 @@ pub inline fn Cell.multiply(self, other: Cell) -> Cell {
   claim refuses_strings(self, other, result)
 
   // Both factors are exact, and IEEE 754 rounds their product to the nearest double.
-  claim if @whole_value() is some(a) and other.whole_value() is some(b) {
+  claim if @operand_integer() is some(a) and other.operand_integer() is some(b) {
     is_uncut(result, a * b, nearest: F64(a) * F64(b))
   }
 
@@ -84,10 +84,10 @@ pub inline fn Cell.multiply(self, other: Cell) -> Cell {
   claim is_fit_to_show(result)
   claim never allocates
 
-  combine(self, other, product_bits, (x, y) => x * y)
+  combine(self, other, multiply_bits, (x, y) => x * y)
 }
 
-// A quotient is never an integer cell, even if it's whole.
+// A quotient is never an integer cell, even if it has no fraction.
 pub inline fn Cell.divide(self, other: Cell) -> Cell {
   claim passes_errors_along(self, other, result)
   claim refuses_strings(self, other, result)
@@ -117,13 +117,13 @@ pub inline fn Cell.divide(self, other: Cell) -> Cell {
 pub inline fn Cell.negate(self) -> Cell {
   claim if @is_error() { result == self }
   claim if @is_string() { result.as_error() == :wrong_kind }
-  claim if @whole_value() is some(a) { result.as_integer() == -a }
+  claim if @operand_integer() is some(a) { result.as_integer() == -a }
   claim if @as_number() is some(x) { is_double_answer(result, -x) }
   claim is_fit_to_show(result)
   claim never allocates
 
   operand = @operand()
-  if operand.is_whole() {
+  if operand.is_integer_or_blank() {
     return Cell { bits: (zero_integer_bits +% integer_bias_bits) -% operand.biased_bits() }
   }
 
@@ -142,9 +142,9 @@ pub proof fn blank_counts_as_zero(other: Cell, blank: Cell, zero: Cell) {
   claim blank.negate() == zero.negate()
 }
 
-// Given two whole cells, `on_integers` returns the bits of the exact answer's cell if it fits, and
-// otherwise any bits below first_integer_bits. A sum or a difference that's too wide either falls
-// below that, or wraps past zero and lands far below it.
+// Given two integers or blanks, `on_integers` returns the bits of the exact answer's cell if it
+// fits, and otherwise any bits below first_integer_bits. A sum or a difference that's too wide
+// either falls below that, or wraps past zero and lands far below it.
 inline fn combine(
   left: Cell,
   right: Cell,
@@ -159,7 +159,7 @@ inline fn combine(
   a = left.operand()
   b = right.operand()
   exact = on_integers(a, b)
-  if a.is_whole() & b.is_whole() and is_below(first_integer_bits - 1, exact) {
+  if a.is_integer_or_blank() & b.is_integer_or_blank() and is_below(first_integer_bits - 1, exact) {
     return Cell { bits: exact }
   }
 
@@ -167,17 +167,17 @@ inline fn combine(
   number_or_error(left, right, on_numbers(a.to_double(), b.to_double()))
 }
 
-inline fn sum_bits(a: Cell, b: Cell) -> u64 {
+inline fn add_bits(a: Cell, b: Cell) -> u64 {
   a.biased_bits() +% b.biased_bits() +% (zero_integer_bits - 2 * integer_bias_bits)
 }
 
-inline fn difference_bits(a: Cell, b: Cell) -> u64 {
+inline fn subtract_bits(a: Cell, b: Cell) -> u64 {
   a.biased_bits() -% b.biased_bits() +% zero_integer_bits
 }
 
 // A product that fits is exact as a double, and rounding never brings a wider one into the range.
-inline fn product_bits(a: Cell, b: Cell) -> u64 {
-  claim if a.as_whole() is some(m) and b.as_whole() is some(n) {
+inline fn multiply_bits(a: Cell, b: Cell) -> u64 {
+  claim if a.as_integer_or_blank() is some(m) and b.as_integer_or_blank() is some(n) {
     if min_integer <= m * n <= max_integer {
       result == zero_integer_bits + m * n
     } else {
@@ -185,7 +185,7 @@ inline fn product_bits(a: Cell, b: Cell) -> u64 {
     }
   }
 
-  proof if a.as_whole() is some(m) and b.as_whole() is some(n) {
+  proof if a.as_integer_or_blank() is some(m) and b.as_integer_or_blank() is some(n) {
     if min_integer <= m * n <= max_integer {
       product_that_fits_is_exact(m, n)
     } else {
@@ -198,28 +198,34 @@ inline fn product_bits(a: Cell, b: Cell) -> u64 {
 
 // Turns a boolean into the integer 0 or 1, and leaves any other cell as it is.
 inline fn Cell.operand(self) -> Cell {
-  claim result.as_whole() == @whole_value()
+  claim result.as_integer_or_blank() == @operand_integer()
   claim @is_boolean() or result == self
 
   Cell { bits: @bits ^ bits_if(@is_boolean(), boolean_tag ^ zero_integer_bits) }
 }
 
-// A number or a whole cell as a double. Any other kind is a NaN, and so is any answer made from it.
+// A number, an integer or a blank as a double. Any other kind is a NaN, and so is any answer made
+// from it.
 inline fn Cell.to_double(self) -> F64 {
   claim if @as_number() is some(x) { identical(result, x) }
-  claim if @as_whole() is some(n) { identical(result, F64(n)) }
-  claim if not @is_number() and @as_whole() is none { result.is_nan() }
+  claim if @as_integer_or_blank() is some(n) { identical(result, F64(n)) }
+  claim if not @is_number() and @as_integer_or_blank() is none { result.is_nan() }
 
-  proof if @as_whole() is some(n) { bias_comes_off(n) }
+  proof if @as_integer_or_blank() is some(n) { bias_comes_off(n) }
 
-  F64.from_bits(@biased_bits()) - F64.from_bits(bits_if(@is_whole(), integer_bias_bits))
+  F64.from_bits(@biased_bits()) - F64.from_bits(bits_if(@is_integer_or_blank(), integer_bias_bits))
 }
 
-// The bits of the double `integer_bias + n` for a whole cell n, and any other cell's own bits.
+// The bits of the double `integer_bias + n` for an integer n, where a blank is 0. Any other cell
+// gives its own bits.
 inline fn Cell.biased_bits(self) -> u64 {
-  claim if @as_whole() is some(n) { result == integer_bias_bits + n } else { result == @bits }
+  claim if @as_integer_or_blank() is some(n) {
+    result == integer_bias_bits + n
+  } else {
+    result == @bits
+  }
 
-  @bits & ~bits_if(@is_whole(), exponent_flip)
+  @bits & ~bits_if(@is_integer_or_blank(), exponent_flip)
 }
 
 inline fn number_or_error(left: Cell, right: Cell, answer: F64) -> Cell {

@@ -61,13 +61,13 @@ inline fn lane_is_below_blank(bits: u64) -> Bool { is_below(bits, blank_bits) }
 // Turns a blank's bits into the integer 0's, and leaves an integer's as they are.
 inline fn blank_to_zero(bits: u64) -> u64 { bits | integer_tag }
 
-// A whole cell is an integer, or a blank, which stands for 0.
+// Arithmetic takes a blank for the integer 0, so it checks for both at once.
 //
 // The spelling matters. With `>` or `>=`, some columns of three or more operations fell back to
 // scalar code and took three times as long, which test/timed/long_formulas.stet catches. With
 // `is_below`, scalar code branched on the kind.
-inline fn Cell.is_whole(self) -> Bool { ~@bits < ~(blank_bits - 1) }
+inline fn Cell.is_integer_or_blank(self) -> Bool { ~@bits < ~(blank_bits - 1) }
 
-spec fn Cell.as_whole(self) -> Integer? {
+spec fn Cell.as_integer_or_blank(self) -> Integer? {
   if @is_blank() { 0 } else { @as_integer() }
 }

@@ -15,7 +15,7 @@ spec fn refuses_strings(left: Cell, right: Cell, answer: Cell) -> Bool {
 }
 
 // The integer that an operand counts as.
-spec fn Cell.whole_value(self) -> Int? {
+spec fn Cell.operand_integer(self) -> Int? {
   match @as_boolean() {
     some(true) => 1
     some(false) => 0
@@ -24,13 +24,13 @@ spec fn Cell.whole_value(self) -> Int? {
 }
 
 // The double that an operand counts as.
-spec fn Cell.double_value(self) -> F64? {
-  if @whole_value() is some(n) { F64(n) } else { @as_number() }
+spec fn Cell.operand_double(self) -> F64? {
+  if @operand_integer() is some(n) { F64(n) } else { @as_number() }
 }
 
 // This is none if either operand is a string or an error.
 spec fn doubles_of(left: Cell, right: Cell) -> (F64, F64)? {
-  (try left.double_value(), try right.double_value())
+  (try left.operand_double(), try right.operand_double())
 }
 
 // An exact answer that fits is given as that integer, and a wider one as the nearest double.
@@ -87,8 +87,9 @@ spec fn values_in(range: [Cell]) -> Int {
   range.count(cell => cell.is_number() or cell.is_integer())
 }
 
-// The size of a value, by which MIN and MAX compare it. Any other cell has none.
-spec fn Cell.size(self) -> F64? {
+// A number or an integer as a double, by which MIN and MAX compare it. Unlike `operand_double`,
+// it's none for a boolean or a blank, which the summaries skip.
+spec fn Cell.numeric_value(self) -> F64? {
   if @as_integer() is some(n) { F64(n) } else { @as_number() }
 }
 
@@ -103,20 +104,24 @@ spec fn can_be_compared(range: [Cell]) -> Bool {
 
 spec fn lie_between(range: [Cell], low: F64, high: F64) -> Bool {
   every cell in range {
-    if cell.size() is some(x) { low <= x <= high }
+    if cell.numeric_value() is some(x) { low <= x <= high }
   }
 }
 
 // Both cells are values, and the first lies further toward that end.
 spec fn beats(cell: Cell, other: Cell, end: End) -> Bool {
-  cell.size() is some(x) and other.size() is some(y) and if end is :low { x < y } else { x > y }
+  cell.numeric_value() is some(x)
+    and other.numeric_value() is some(y)
+    and if end is :low { x < y } else { x > y }
 }
 
 // The cell at `at` is a value that beats every value before it, and that no cell beats.
 spec fn wins_at(range: [Cell], end: End, at: Int) -> Bool {
   0 <= at < range.size
-    and range[at].size() is not none
-    and (every i in 0..at { range[i].size() is none or beats(range[at], range[i], end) })
+    and range[at].numeric_value() is not none
+    and (every i in 0..at {
+      range[i].numeric_value() is none or beats(range[at], range[i], end)
+    })
     and (every i in 0..range.size { not beats(range[i], range[at], end) })
 }
 
@@ -143,14 +148,14 @@ spec fn is_average_of(range: [Cell], answer: Cell) -> Bool {
   if has_a_nan(range) { return answer.as_error() == :bad_number }
   if values_in(range) == 0 { return answer.as_error() == :division_by_zero }
 
-  total = sum(range).size() else return answer.as_error() == :bad_number
+  total = sum(range).numeric_value() else return answer.as_error() == :bad_number
   if not total.is_finite() and not has_an_infinity(range) {
     return answer.as_error() == :bad_number
   }
 
   mean = total / F64(values_in(range))
-  minimum(range).size() is some(lowest)
-    and maximum(range).size() is some(highest)
+  minimum(range).numeric_value() is some(lowest)
+    and maximum(range).numeric_value() is some(highest)
     and answer.as_number() is some(x)
     and identical(x, if mean < lowest { lowest } else if mean > highest { highest } else { mean })
 }

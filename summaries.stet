@@ -28,7 +28,7 @@ pub fn minimum(range: [Cell]) -> Cell {
   claim is_end_of(range, :low, result)
   claim if can_be_compared(range) {
     range.has(result)
-      and result.size() is some(lowest)
+      and result.numeric_value() is some(lowest)
       and lie_between(range, lowest, F64.infinity())
   }
 
@@ -44,7 +44,7 @@ pub fn maximum(range: [Cell]) -> Cell {
   claim is_end_of(range, :high, result)
   claim if can_be_compared(range) {
     range.has(result)
-      and result.size() is some(highest)
+      and result.numeric_value() is some(highest)
       and lie_between(range, -F64.infinity(), highest)
   }
 
@@ -63,7 +63,9 @@ pub fn maximum(range: [Cell]) -> Cell {
 pub fn average(range: [Cell]) -> Cell {
   claim is_average_of(range, result)
   claim if result.as_number() is some(x) {
-    minimum(range).size() is some(low) and maximum(range).size() is some(high) and low <= x <= high
+    minimum(range).numeric_value() is some(low)
+      and maximum(range).numeric_value() is some(high)
+      and low <= x <= high
   }
 
   claim is_fit_to_show(result) and not result.is_integer()
@@ -80,7 +82,7 @@ pub fn average(range: [Cell]) -> Cell {
   proof ends_show_an_infinity(range, minimum(range), maximum(range))
   lowest = minimum(range).to_double()
   highest = maximum(range).to_double()
-  prove total.size() is some(x)
+  prove total.numeric_value() is some(x)
     and identical(x, total.to_double())
     and identical(mean, x / F64(values_in(range)))
   if not total.to_double().is_finite() and lowest.is_finite() and highest.is_finite() {
@@ -117,19 +119,19 @@ inline fn end_of(range: [Cell], end: End) -> Cell {
   for at, cell in range {
     invariant has_no_error(range, at) and not has_a_nan(range[..at])
     invariant leader == (leader_of(range[..at], end) else integer_cell(0))
-    invariant identical(lead, leader_of(range[..at], end)?.size() else F64.nan())
+    invariant identical(lead, leader_of(range[..at], end)?.numeric_value() else F64.nan())
 
     if cell.is_error() { return cell }
 
     // `&` leaves one branch, which is seldom taken. One on the kind would often be mispredicted.
-    size = cell.to_double()
-    keeps_lead = if end is :low { lead <= size } else { lead >= size }
+    value = cell.to_double()
+    keeps_lead = if end is :low { lead <= value } else { lead >= value }
     if cell.is_value() & (not keeps_lead) {
-      if size.is_nan() {
+      if value.is_nan() {
         return range[at..].first_where(later => later.is_error()) else Cell.from_error(:bad_number)
       }
 
-      (leader, lead) = (cell, size)
+      (leader, lead) = (cell, value)
     }
   }
 

@@ -21,20 +21,20 @@ proof fn bits_rise(low: Int, high: Int) {
 // From 2^52 to 2^53 there are as many patterns as integers, so the bits can only rise by one each.
 proof fn bits_are_consecutive(n: Int) {
   require 1 << 52 <= n <= 1 << 53
-  claim F64(n).bits() == integer_bias_bits + n - whole_bias
+  claim F64(n).bits() == integer_bias_bits + n - bias_as_integer
 
   bits_rise(1 << 52, n)
   bits_rise(n, 1 << 53)
 }
 
 // `integer_bias` as an integer.
-const whole_bias = 5 << 50
+const bias_as_integer = 5 << 50
 
 proof fn bias_comes_off(n: Integer) {
   claim identical(F64.from_bits(u64(integer_bias_bits + n)) - integer_bias, F64(n))
 
-  bits_are_consecutive(n + whole_bias)
-  prove identical(F64(n + whole_bias) - integer_bias, F64(n))
+  bits_are_consecutive(n + bias_as_integer)
+  prove identical(F64(n + bias_as_integer) - integer_bias, F64(n))
 }
 
 // The prover allows for a rounding in `F64(n)`, but takes a `floor` to be an exact integer. So the
@@ -59,7 +59,7 @@ const too_wide = F64(1 << 50)
 proof fn biased_product_is_near(x: F64, y: F64, exact: F64) {
   require x.abs() <= too_wide, y.abs() <= too_wide
   require integer_bias - too_wide <= exact <= integer_bias + too_wide
-  require Int(x.floor()) * Int(y.floor()) + whole_bias == Int(exact.floor())
+  require Int(x.floor()) * Int(y.floor()) + bias_as_integer == Int(exact.floor())
   claim (x.floor() * y.floor() + integer_bias - exact.floor()).abs() <= 0.9
 }
 
@@ -86,7 +86,7 @@ proof fn product_that_fits_is_exact(a: Integer, b: Integer) {
   require min_integer <= a * b <= max_integer
   claim (F64(a) * F64(b) + integer_bias).bits() == integer_bias_bits + a * b
 
-  exact = a * b + whole_bias
+  exact = a * b + bias_as_integer
   is_its_own_floor(a)
   is_its_own_floor(b)
   is_its_own_floor(exact)
@@ -126,5 +126,5 @@ proof fn wide_product_stays_wide(a: Integer, b: Integer) {
 }
 
 proof fn counts_as_its_double(cell: Cell) {
-  claim identical(cell.operand().to_double(), cell.double_value() else F64.nan())
+  claim identical(cell.operand().to_double(), cell.operand_double() else F64.nan())
 }

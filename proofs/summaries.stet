@@ -5,18 +5,18 @@ part of cells
 // The value that's in the lead once the whole range has been passed.
 spec fn leader_of(range: [Cell], end: End) -> Cell? {
   claim (result is none) == (values_in(range) == 0)
-  claim if result is some(leader) { leader.size() is not none }
+  claim if result is some(leader) { leader.numeric_value() is not none }
 
   last = try range.last()
   before = leader_of(range[..range.size - 1], end)
-  if last.size() is none { return before }
+  if last.numeric_value() is none { return before }
   if before is some(leader) and not beats(last, leader, end) { leader } else { last }
 }
 
 spec fn place_of_leader(range: [Cell], end: End) -> Int {
   last = range.last() else return 0
   before = range[..range.size - 1]
-  if last.size() is none
+  if last.numeric_value() is none
       or (leader_of(before, end) is some(leader) and not beats(last, leader, end)) {
     place_of_leader(before, end)
   } else {
@@ -53,32 +53,35 @@ proof fn what_the_sum_is(range: [Cell], total: Cell) {
   prove every integers: F64 { (F64.nan() + integers).is_nan() }
 }
 
-proof fn quotient_is_a_number(total: F64, size: Int) {
-  require 0 < size <= max_integer, not total.is_nan()
-  claim F64(size) >= 1.0
-  claim not (total / F64(size)).is_nan()
+proof fn quotient_is_a_number(total: F64, value_count: Int) {
+  require 0 < value_count <= max_integer, not total.is_nan()
+  claim F64(value_count) >= 1.0
+  claim not (total / F64(value_count)).is_nan()
 }
 
-proof fn dividing_by_a_count(total: Cell, size: Cell) {
-  require is_fit_to_show(total), size.as_integer() is some(n) and n >= 0
-  claim if total.is_error() { total.divide(size) == total }
-  claim if total.size() is some(x) and size.as_integer() is some(n) {
+proof fn dividing_by_a_count(total: Cell, value_count: Cell) {
+  require is_fit_to_show(total), value_count.as_integer() is some(n) and n >= 0
+  claim if total.is_error() { total.divide(value_count) == total }
+  claim if total.numeric_value() is some(x) and value_count.as_integer() is some(n) {
     if n == 0 {
-      total.divide(size).as_error() == :division_by_zero
+      total.divide(value_count).as_error() == :division_by_zero
     } else {
-      total.divide(size).as_number() is some(mean)
+      total.divide(value_count).as_number() is some(mean)
         and identical(mean, x / F64(n))
         and not mean.is_nan()
     }
   }
 
-  if total.size() is some(x) and size.as_integer() is some(n) and n > 0 {
+  if total.numeric_value() is some(x) and value_count.as_integer() is some(n) and n > 0 {
     quotient_is_a_number(x, n)
   }
 }
 
 proof fn ends_show_an_infinity(range: [Cell], low: Cell, high: Cell) {
-  require range.has(low), range.has(high), low.size() is not none, high.size() is not none
+  require range.has(low),
+    range.has(high),
+    low.numeric_value() is not none,
+    high.numeric_value() is not none
   require lie_between(range, low.to_double(), F64.infinity())
   require lie_between(range, -F64.infinity(), high.to_double())
   claim low.to_double() <= high.to_double()

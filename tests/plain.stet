@@ -90,22 +90,22 @@ fn plain_counta(values: [Value]) -> Value {
   :integer(values.filter(value => value is not :blank).size)
 }
 
-fn plain_minimum(values: [Value]) -> Value { plain_first_by(values, size => size) }
-fn plain_maximum(values: [Value]) -> Value { plain_first_by(values, size => -size) }
+fn plain_minimum(values: [Value]) -> Value { plain_first_by(values, x => x) }
+fn plain_maximum(values: [Value]) -> Value { plain_first_by(values, x => -x) }
 
 // The rules of MIN and MAX, by a stable sort.
 fn plain_first_by(values: [Value], key: fn(F64) -> F64) -> Value {
   if values.first_where(value => value is :error(_)) is some(error) { return error }
   if values.any(value => value is :number(x) and x.is_nan()) { return :error(:bad_number) }
 
-  var sized = values.filter_map(value => (value, key(try plain_size(value))))
-  sized.sort_with((a, b) => a.1 < b.1)
-  sized.first()?.0 else :integer(0)
+  var keyed = values.filter_map(value => (value, key(try plain_numeric_value(value))))
+  keyed.sort_with((a, b) => a.1 < b.1)
+  keyed.first()?.0 else :integer(0)
 }
 
 fn plain_average(values: [Value]) -> Value {
-  lowest = plain_size(plain_minimum(values)) else return plain_minimum(values)
-  highest = plain_size(plain_maximum(values)) else return plain_maximum(values)
+  lowest = plain_numeric_value(plain_minimum(values)) else return plain_minimum(values)
+  highest = plain_numeric_value(plain_maximum(values)) else return plain_maximum(values)
 
   total = plain_sum(values)
   if is_infinite(total) and not values.any(is_infinite) { return :error(:bad_number) }
@@ -118,7 +118,7 @@ fn plain_average(values: [Value]) -> Value {
 
 fn is_infinite(value: Value) -> Bool { value is :number(x) and x.abs() == F64.infinity() }
 
-fn plain_size(value: Value) -> F64? {
+fn plain_numeric_value(value: Value) -> F64? {
   match value {
     :number(x) => x
     :integer(n) => F64(n)
