@@ -72,19 +72,18 @@ pub fn average(range: [Cell]) -> Cell {
   claim never allocates
   claim terminates
 
+  // A quotient that's an error is the right one, and any other is the sum over the count.
+  proof what_the_quotient_is(range)
+
+  // Some value is infinite exactly if the minimum or the maximum is, so only those are checked.
+  proof if can_be_compared(range) { what_the_ends_are(range) }
+
   total = sum(range)
-  proof what_the_sum_is(range, total)
-  proof dividing_by_a_count(total, count(range))
   quotient = total.divide(count(range))
   mean = quotient.as_number() else return quotient
 
-  prove can_be_compared(range)
-  proof ends_show_an_infinity(range, minimum(range), maximum(range))
   lowest = minimum(range).to_double()
   highest = maximum(range).to_double()
-  prove total.numeric_value() is some(x)
-    and identical(x, total.to_double())
-    and identical(mean, x / F64(values_in(range)))
   if not total.to_double().is_finite() and lowest.is_finite() and highest.is_finite() {
     return Cell.from_error(:bad_number)
   }

@@ -77,15 +77,29 @@ proof fn dividing_by_a_count(total: Cell, value_count: Cell) {
   }
 }
 
-proof fn ends_show_an_infinity(range: [Cell], low: Cell, high: Cell) {
-  require range.has(low),
-    range.has(high),
-    low.numeric_value() is not none,
-    high.numeric_value() is not none
-  require lie_between(range, low.to_double(), F64.infinity())
-  require lie_between(range, -F64.infinity(), high.to_double())
-  claim low.to_double() <= high.to_double()
-  claim has_an_infinity(range) == not (low.to_double().is_finite() and high.to_double().is_finite())
+proof fn what_the_quotient_is(range: [Cell]) {
+  spec total = sum(range)
+  spec quotient = total.divide(count(range))
+  claim if not quotient.is_number() { quotient.is_error() and is_average_of(range, quotient) }
+  claim if quotient.as_number() is some(mean) {
+    can_be_compared(range)
+      and not mean.is_nan()
+      and total.numeric_value() is some(x)
+      and identical(x, total.to_double())
+      and identical(mean, x / F64(values_in(range)))
+  }
+
+  what_the_sum_is(range, total)
+  dividing_by_a_count(total, count(range))
+}
+
+proof fn what_the_ends_are(range: [Cell]) {
+  require can_be_compared(range)
+
+  spec lowest = minimum(range).to_double()
+  spec highest = maximum(range).to_double()
+  claim lowest <= highest
+  claim has_an_infinity(range) == not (lowest.is_finite() and highest.is_finite())
 }
 
 proof fn blanks_add_nothing(range: [Cell]) {
