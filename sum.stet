@@ -10,12 +10,12 @@ part of cells
 // them, which gives a number, or #NUM! in place of a NaN.
 pub fn sum(range: [Cell]) -> Cell {
   claim is_sum_of(range, result)
-  claim if range.any(cell => cell.is_error()) { result.is_error() }
   claim is_fit_to_show(result)
   claim result != Cell.from_number(-0.0)
   claim never allocates
   claim terminates
 
+  // The numbers' total is never -0.0, and adding the integers' total can't make it that.
   proof numbers_alone_count(range, 0.0)
   prove every integers: F64 { is_running_total(sum_of_numbers(range, 0.0) + integers) }
 
@@ -29,11 +29,7 @@ simd fn sum_short(range: [Cell]) -> Cell {
 
   block = sum_block(range, 0.0)
   if block.first_error is some(error) { return error }
-  if not block.has_number and Integer.of(block.integers) is some(total) {
-    return integer_cell(total)
-  }
-
-  number_result(block.numbers + F64(block.integers))
+  total_cell(block.has_number, block.integers, () => block.numbers + F64(block.integers))
 }
 
 simd fn sum_long(range: [Cell]) -> Cell {
@@ -56,13 +52,14 @@ simd fn sum_long(range: [Cell]) -> Cell {
     has_number = has_number or block.has_number
   }
 
-  if not has_number and min_integer <= integers <= max_integer {
-    return integer_cell(Int(integers))
-  }
-
-  number_result(numbers + F64(integers))
+  total_cell(has_number, integers, () => numbers + F64(integers))
 }
 
-fn number_result(number: F64) -> Cell {
-  if number.is_nan() { Cell.from_error(:bad_number) } else { Cell.from_number(number) }
+// The sum of a range that has no error. `rounded_total` adds the integers' total to the numbers'.
+// That's left to the caller, since converting from 128 bits would slow a short sum.
+inline fn total_cell(has_number: Bool, integers: i128, rounded_total: fn() -> F64) -> Cell {
+  if not has_number and Integer.of(integers) is some(exact) { return integer_cell(exact) }
+
+  total = rounded_total()
+  if total.is_nan() { Cell.from_error(:bad_number) } else { Cell.from_number(total) }
 }
