@@ -1,8 +1,15 @@
 # cells
-A spreadsheet cell in eight bytes, as a Stet package. A double is stored as its own bits, and
-integers, booleans, error codes, string handles and the blank live in the unused patterns of a NaN.
+This Stet package is for a spreadsheet engine that has too many cells to keep a type tag beside each
+one. Its `Cell` holds a number, an integer, a boolean, an error code, a handle to a string, or a blank,
+in just eight bytes. A double is stored as its own bits, and the other kinds live in the unused patterns
+of a NaN.
 
-Add it to a program with `stet add PATH_TO_THIS_FOLDER sheet/cells`, and then:
+You can do arithmetic on cells, sum and summarize a range of them, and save them as bytes. Errors are
+passed along as they are in a spreadsheet. Your engine keeps the grid, the formulas and the strings' text.
+
+## Using it
+In your program's folder, run `stet add PATH_TO_THIS_FOLDER sheet/cells`. Then put this in its main file,
+and run it with `stet run`. The comments show the three lines that it prints.
 
 ```stet
 import sheet/cells { Cell }
@@ -25,7 +32,8 @@ fn main() {
 ```
 
 demo/main.stet is a small order sheet with its own string table, a blank and the five summaries.
-Build and run it with `stet build demo/main.stet -o tmp/demo && tmp/demo`.
+To see it, run `stet run demo/main.stet` in this folder. If you're going to change the package, start
+with AGENTS.md and NOTES.md.
 
 ## Kinds
 | Kind | Holds | Make | Check | Unpack |
@@ -134,24 +142,25 @@ The package gives no warning when you meet one of these.
 
 ## Speed
 bench/sheet.stet makes 30 columns of a million rows, and then recalculates 30 formula columns from
-them 20 times. To time it: `stet build bench/sheet.stet -o tmp/sheet && tmp/sheet`, and for the last
+them 20 times. To time it, run `stet build bench/sheet.stet -o tmp/sheet && tmp/sheet`, and for the last
 column, `tmp/sheet 1000000 20 30`. These times are the best of five on one core of a shared Xeon
 server, where they vary by a fifth or more between runs.
 
-| Part | Before there were blanks | Now | Now, with 30% of the inputs blank |
-|-|-|-|-|
-| Making the sheet | 0.22 s | 0.22 s | 0.34 s |
-| Filling the formula columns | 1.5 s | 1.3 s | 1.5 s |
-| Summing all 60 columns whole | 0.59 s | 0.56 s | 0.60 s |
-| Summing them as subtotals of 2 to 100 rows | 0.96 s | 0.88 s | 1.1 s |
-| Reading every cell back | 3.7 s | 3.5 s | 5.6 s |
-| In all | 7.0 s | 6.5 s | 9.1 s |
+| Part | With no blanks | With 30% of the inputs blank |
+|-|-|-|
+| Making the sheet | 0.22 s | 0.34 s |
+| Filling the formula columns | 1.3 s | 1.5 s |
+| Summing all 60 columns whole | 0.56 s | 0.60 s |
+| Summing them as subtotals of 2 to 100 rows | 0.88 s | 1.1 s |
+| Reading every cell back | 3.5 s | 5.6 s |
+| In all | 6.5 s | 9.1 s |
 
 Its memory peaks at 471 MiB, of which the cells themselves are 458 MiB. Arithmetic, the sum and the
 summaries allocate nothing, and start no threads.
 
-test/timed/ten_million.stet times these on ten million cells of mixed kinds in random order, of which a fifth
-are blank: `stet build test/timed/ten_million.stet -o tmp/ten_million && tmp/ten_million`.
+The next times are for ten million cells of mixed kinds in random order, of which a fifth are blank. To
+get yours, run `stet build test/timed/ten_million.stet -o tmp/ten_million && tmp/ten_million`, and read
+the lines for "mixed cells with gaps".
 
 | SUM | COUNT | COUNTA | MIN | MAX | AVERAGE | `save` | `load` |
 |-|-|-|-|-|-|-|-|
@@ -216,16 +225,21 @@ calls stand alone or in a `pub proof fn`. The lemmas are in proofs/.
 - The proofs are about the source. The vector code that the compiler makes from it is only tested.
 
 ## What's only tested
-- That a built program's vector loops give the answers of the plain versions in tests/plain.stet.
+- A built program's vector loops give the answers of the plain versions in tests/plain.stet.
   test/edge_columns.stet puts infinities, NaNs, both zeros, every other kind and integers near the
   range's ends in every lane, and loads edge bits at every alignment. On x86-64 it's run again as
   a processor without AVX2 would run it.
   Only the machine that the tests are on is covered, so run them on any other kind that you use.
-- That the benchmark's full sheet gets the answers that it got before the tuning, and before blanks.
-- That a cell takes eight bytes, that each kind keeps its bits, and how it prints, including each error's label.
-- That a caller's loop down a column becomes vector code for AVX2, in each of the five operations.
-- That a long formula fills a column in at most twice the time that its operations take one at a time,
-  with the same answers. test/timed/long_formulas.stet tries all 125 chains of three operations, and one each
+- The benchmark's full sheet keeps its answers, which are compared with a recorded digest.
+- A cell takes eight bytes, each kind keeps its bits, and each prints as it should, including each
+  error's label.
+- A caller's loop down a column becomes vector code for AVX2, in each of the five operations.
+- A long formula fills a column in at most twice the time that its operations take one at a time, with
+  the same answers. test/timed/long_formulas.stet tries all 125 chains of three operations, and one each
   of four, five and six, on integers, numbers and mixed cells.
-- That the sum, each summary, `save` and `load` take under a second on ten million cells. No test checks
-  the other times under Speed.
+- The sum, each summary, `save` and `load` take under a second of processor time on ten million cells.
+  Each also has a tighter limit, which is measured against a fixed loop so that a busy machine passes.
+  The sum of mixed cells fails it at about five times its usual time, and AVERAGE at just under twice.
+  No test checks the other times under Speed.
+
+To check all of this, run `stet prove --thorough` and then `stet test --thorough --scripts`.
