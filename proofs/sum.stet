@@ -156,6 +156,7 @@ proof fn last_row_adds_on(block: [Cell], at: Int, row: Row, start: F64) {
   )
   claim has_a_number(block) == (has_a_number(block[..at]) or has_number_lane(row))
 
+  // Each of the row's four cells adds on in turn.
   cell_adds_on(block, block.size - 4, start)
   cell_adds_on(block, block.size - 3, start)
   cell_adds_on(block, block.size - 2, start)
