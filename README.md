@@ -159,7 +159,7 @@ Its memory peaks at 471 MiB, of which the cells themselves are 458 MiB. Arithmet
 summaries allocate nothing, and start no threads.
 
 The next times are for ten million cells of mixed kinds in random order, of which a fifth are blank. To
-get yours, run `stet build test/timed/ten_million.stet -o tmp/ten_million && tmp/ten_million`, and read
+get yours, run `stet build timed/ten_million.stet -o tmp/ten_million && tmp/ten_million`, and read
 the lines for "mixed cells with gaps".
 
 | SUM | COUNT | COUNTA | MIN | MAX | AVERAGE | `save` | `load` |
@@ -235,7 +235,7 @@ calls stand alone or in a `pub proof fn`. The lemmas are in proofs/.
   error's label.
 - A caller's loop down a column becomes vector code for AVX2, in each of the five operations.
 - A long formula fills a column in at most twice the time that its operations take one at a time, with
-  the same answers. test/timed/long_formulas.stet tries all 125 chains of three operations, and one each
+  the same answers. timed/long_formulas.stet tries all 125 chains of three operations, and one each
   of four, five and six, on integers, numbers and mixed cells.
 - The sum, each summary, `save` and `load` take under a second of processor time on ten million cells.
   Each also has a tighter limit, which is measured against a fixed loop so that a busy machine passes.

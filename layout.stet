@@ -64,7 +64,7 @@ inline fn blank_to_zero(bits: u64) -> u64 { bits | integer_tag }
 // Arithmetic takes a blank for the integer 0, so it checks for both at once.
 //
 // The spelling matters. With `>` or `>=`, some columns of three or more operations fell back to
-// scalar code and took three times as long, which test/timed/long_formulas.stet catches. With
+// scalar code and took three times as long, which timed/long_formulas.stet catches. With
 // `is_below`, scalar code branched on the kind.
 inline fn Cell.is_integer_or_blank(self) -> Bool { ~@bits < ~(blank_bits - 1) }
 

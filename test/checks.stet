@@ -1,4 +1,4 @@
-// How the programs in this folder fail.
+// How the programs in test/ and timed/ fail.
 
 import ../cells { Cell }
 

@@ -5,7 +5,7 @@ set -e
 folder=$(mktemp -d)
 trap 'rm -rf "$folder"' EXIT
 
-for program in edge_columns long_columns timed/ten_million timed/long_formulas; do
-  stet build "test/$program.stet" -o "$folder/program"
+for program in test/edge_columns test/long_columns timed/ten_million timed/long_formulas; do
+  stet build "$program.stet" -o "$folder/program"
   "$folder/program"
 done

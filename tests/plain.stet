@@ -1,5 +1,5 @@
 // Slow, plain versions of the package's rules, and the values to compare them on. The tests here
-// use them, and so do the programs in test/ and test/timed/. bench/ has no checks, so it doesn't.
+// use them, and so do the programs in test/ and timed/. Nothing in bench/ does.
 
 import ../cells { ErrorCode, Integer, StringHandle, Value }
 import ./calls { Operator, Summary }

@@ -2,10 +2,10 @@
 // and prints their times. test/optimized.sh runs it.
 
 import random
-import ../../cells { Cell, StringHandle, Value }
-import ../../tests/calls { Summary }
-import ../../tests/plain { plain_sum, plain_summary }
-import ../checks { check }
+import ../cells { Cell, StringHandle, Value }
+import ../tests/calls { Summary }
+import ../tests/plain { plain_sum, plain_summary }
+import ../test/checks { check }
 import ./time_limit { check_call }
 
 const size = 10_000_000

@@ -6,8 +6,8 @@
 // code, but fell back to scalar code as they ran, for some kinds of cell.
 
 import random
-import ../../cells { Cell }
-import ../../tests/calls { Operator }
+import ../cells { Cell }
+import ../tests/calls { Operator }
 
 // The two ways take turns in many short runs, and a formula fails only if it's too slow in most of
 // them, so a busy or a slow machine doesn't fail it. A good one takes about 1.1 times as long as

@@ -5,8 +5,8 @@
 // a fixed loop over the same range that slows down with it, and its limit is in yardsticks.
 
 import unix
-import ../../cells { Cell }
-import ../checks { check }
+import ../cells { Cell }
+import ../test/checks { check }
 
 const runs = 11
 
